@@ -1,0 +1,27 @@
+// Places in a text, counted as source maps count them.
+
+// Lines and columns start at 0. A line ends after an LF, and a column is a UTF-16 code unit.
+pub data Position { line: Size, column: Size }
+
+pub fn Position.is_before(self, other: Position) -> Bool {
+  @line < other.line or (@line == other.line and @column < other.column)
+}
+
+// Where a fragment came from. The name is what the source calls it, such as a variable's name.
+pub data Origin { source: Text, line: Size, column: Size, name: Text? = none }
+
+// Returns how many columns a text without line breaks takes.
+pub fn width(text: [u8]) -> Int { text.sum(byte => columns_for(byte)) }
+
+// A character's columns are all counted at its first byte.
+pub table columns_for(byte: u8) -> Int {
+  0x80..=0xbf => 0
+  0xf0..=0xff => 2
+  else        => 1
+}
+
+test "a width is a count of UTF-16 code units" (text: Text) {
+  expect width(text) == text.utf16_size()
+}
+
+expect width("aé€😀") == 5

@@ -1,0 +1,56 @@
+// The table behind a map. It's written once, from the start of the output to its end.
+
+import ./positions { Origin, Position }
+
+// An Origin whose source and name are indexes into the table's lists.
+pub data Tag { source: Size, line: Size, column: Size, name: Size? }
+
+// A segment reaches to the next one, or else to the end of its line.
+pub data Segment { start: Position, tag: Tag? }
+
+pub type Segments {
+  pub readonly list: List<Segment> = [],
+  pub readonly sources: Set<Text> = Set(),
+  pub readonly names: Set<Text> = Set(),
+}
+
+pub fn Segments.new() -> Segments { Segments {} }
+
+pub fn Segments.origin_at(self, position: Position) -> Origin? { @origin_of(try @tag_at(position)) }
+
+fn Segments.tag_at(self, position: Position) -> Tag? {
+  started = @list.partition_point(segment => not position.is_before(segment.start))
+  segment = try @list.get(started - 1)
+  if segment.start.line == position.line { segment.tag } else { none }
+}
+
+pub fn Segments.origin_of(self, tag: Tag) -> Origin {
+  name: Text? = if tag.name is some(index) { @names.key_at(index) } else { none }
+  Origin { source: @sources.key_at(tag.source), line: tag.line, column: tag.column, name }
+}
+
+// Gives this origin to the rest of the line, from `start` on.
+pub fn Segments.mark(edit self, start: Position, origin: Origin?) {
+  tag: Tag? = if origin is some(known) { @tag_for(known) } else { none }
+  if @list.last() is some(last) and last.start == start { _ = @list.pop() }
+  if not is_redundant(@list, Segment { start, tag }) { @list.push(Segment { start, tag }) }
+}
+
+fn Segments.tag_for(edit self, origin: Origin) -> Tag {
+  source = intern(edit @sources, origin.source)
+  name: Size? = if origin.name is some(text) { intern(edit @names, text) } else { none }
+  Tag { source, line: origin.line, column: origin.column, name }
+}
+
+fn intern(edit texts: Set<Text>, text: Str) -> Size {
+  if texts.position(text) is some(index) { return index }
+  texts.add(text)
+  texts.size - 1
+}
+
+// An untagged segment is kept after a tagged one even if it starts a line, since some readers of an
+// encoded map search back into earlier lines.
+fn is_redundant(earlier: [Segment], segment: Segment) -> Bool {
+  last = earlier.last() else return segment.tag is none
+  last.tag == segment.tag and (segment.tag is none or last.start.line == segment.start.line)
+}
