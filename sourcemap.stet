@@ -9,5 +9,6 @@ import ./positions
 pub type Position = positions.Position
 pub type Origin = positions.Origin
 pub type Builder = builder.Builder
+pub type Indent = builder.Indent
 pub type Output = builder.Output
 pub type SourceMap = maps.SourceMap

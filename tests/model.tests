@@ -1,0 +1,104 @@
+// A slow, plain model of the builder, which keeps an origin beside every character. It calls
+// nothing of the package's.
+
+import sourcemap { Builder, Origin, Output, Position }
+import ./helpers { at, origin }
+
+// There are few of each, so that origins often repeat and fragments often hold line breaks.
+pub table Letter  | char: Char {
+  plain           | 'x'
+  accented        | 'é'
+  astral          | '😀'
+  line_feed       | '\n'
+  carriage_return | '\r'
+}
+
+pub table Margin | prefix: Str {
+  empty          | ""
+  spaces         | "  "
+  quote          | "😀\t"
+}
+
+pub type Small = Int where 0 <= it <= 2
+pub data Tag { is_second_source: Bool, line: Small, column: Small, is_named: Bool }
+pub data Fragment { letters: List<Letter>, tag: Tag? }
+
+pub type Step = add(Fragment) | add_line(Fragment) | indented(Margin, List<Step>)
+
+pub data Cell { char: Char, origin: Origin? }
+
+fn Fragment.text(self) -> Text { @letters.map(letter => "{letter.char}").join("") }
+
+fn Fragment.origin(self) -> Origin? {
+  tag = try @tag
+  name: Str? = if tag.is_named { "n{tag.line}" } else { none }
+  origin(if tag.is_second_source { "b" } else { "a" }, tag.line, tag.column, name)
+}
+
+fn run(edit out: Builder, steps: [Step]) {
+  for step in steps {
+    match step {
+      :add(fragment) => out.add(fragment.text(), fragment.origin())
+      :add_line(fragment) => out.add_line(fragment.text(), fragment.origin())
+      :indented(margin, inner) => out.indented(margin.prefix, (edit body) => run(edit body, inner))
+    }
+  }
+}
+
+pub fn real_output(steps: [Step]) -> Output {
+  var out = Builder()
+  run(edit out, steps)
+  out.finish()
+}
+
+fn cells_of(text: Str, tag: Origin? = none) -> List<Cell> {
+  text.char_list().map(char => Cell { char, origin: tag })
+}
+
+fn place(edit page: List<Cell>, margin: Str, cells: [Cell]) {
+  for cell in cells {
+    starts_line = (page.last()?.char else '\n') == '\n'
+    if starts_line and cell.char is not '\n' | '\r' { page.append(cells_of(margin)) }
+    page.push(cell)
+  }
+}
+
+fn imitate(edit page: List<Cell>, margin: Str, steps: [Step]) {
+  for step in steps {
+    match step {
+      :add(fragment) => place(edit page, margin, cells_of(fragment.text(), fragment.origin()))
+      :add_line(fragment) => {
+        place(edit page, margin, cells_of(fragment.text(), fragment.origin()) + cells_of("\n"))
+      }
+      :indented(more, inner) => imitate(edit page, margin + more.prefix, inner)
+    }
+  }
+}
+
+pub fn model_output(steps: [Step]) -> List<Cell> {
+  var page = List<Cell>()
+  imitate(edit page, "", steps)
+  page
+}
+
+// Lists every position in the text, with the origin that it should have.
+pub fn columns_of(page: [Cell]) -> List<(Position, Origin?)> {
+  var columns = List<(Position, Origin?)>(), line = 0, column = 0
+  for cell in page {
+    for _ in 0..(if Int(cell.char) > 0xffff { 2 } else { 1 }) {
+      columns.push((at(line, column), cell.origin))
+      column += 1
+    }
+
+    if cell.char == '\n' { (line, column) = (line + 1, 0) }
+  }
+
+  columns
+}
+
+test "the text and every character's origin are the model's" (steps: List<Step>) {
+  output = real_output(steps)
+  page = model_output(steps)
+  expect output.text == page.map(cell => "{cell.char}").join("")
+  for (position, expected) in columns_of(page) { expect output.map.origin_at(position) == expected }
+}
