@@ -1,7 +1,7 @@
 // Joins fragments into a text and its map.
 
 import ./maps { SourceMap }
-import ./positions { Origin, Position, width }
+import ./positions { Origin, Position, columns_for }
 import ./segments { Segments }
 
 pub data Output { text: Text, map: SourceMap }
@@ -32,6 +32,17 @@ pub fn Builder.add_line(edit self, fragment: Str = "", origin: Origin? = none) {
   @add("\n")
 }
 
+// Appends a text that already has a map, and keeps its origins.
+pub fn Builder.append(edit self, output: Output) {
+  var rest: Str = output.text, position = Position { line: 0, column: 0 }
+  while not rest.is_empty() {
+    run = first_run(rest, position.column, output.map.segments.next_column(position))
+    @add(run, output.map.origin_at(position))
+    position = position.after(run)
+    rest = rest[run.size..]
+  }
+}
+
 // Indents each line that `body` starts, apart from empty ones. Calls can be nested. If `body`
 // fails, what it has added stays, and the indentation ends.
 pub fn Builder.indented<E>(edit self, indent: Indent, body: fn(edit Builder) fails E) fails E {
@@ -51,6 +62,22 @@ pub fn Builder.finish(take self) -> Output {
   Output { text: @text, map: SourceMap.of(@segments) }
 }
 
+// Returns this output with all of its lines indented, apart from empty ones.
+pub fn Output.indented(self, indent: Indent) -> Output {
+  var out = Builder()
+  out.indented(indent, (edit body) => body.append(self))
+  out.finish()
+}
+
+// Returns this output between two fragments, which both map to `origin`.
+pub fn Output.wrapped(self, opening: Str, closing: Str, origin: Origin? = none) -> Output {
+  var out = Builder()
+  out.add(opening, origin)
+  out.append(self)
+  out.add(closing, origin)
+  out.finish()
+}
+
 // Indentation waits for a line's first byte, so that an empty line gets no trailing spaces.
 fn Builder.needs_indentation(self, next: u8) -> Bool {
   @end.column == 0 and not @indentation.is_empty() and next != '\n' and next != '\r'
@@ -60,14 +87,24 @@ fn Builder.needs_indentation(self, next: u8) -> Bool {
 fn Builder.write(edit self, run: Str, origin: Origin?) {
   @segments.mark(@end, origin)
   @text.add(run)
-  @end = if run.ends_with("\n") {
-    Position { line: @end.line + 1, column: 0 }
-  } else {
-    Position { line: @end.line, column: @end.column + width(run) }
-  }
+  @end = @end.after(run)
 }
 
 // The line includes its line break, if it has one.
 fn first_line(text: Str) -> Str {
   if text.find('\n') is some(at) { text[..at + 1] } else { text }
+}
+
+// For a text that starts at column `start`, returns the characters of its first line that start
+// before column `end`.
+fn first_run(text: Str, start: Size, end: Size?) -> Str {
+  limit = end else return first_line(text)
+  var column = start
+  for at, byte in text.bytes {
+    if column >= limit and text.is_boundary(at) { return text[..at] }
+    if byte == '\n' { return text[..at + 1] }
+    column += columns_for(byte)
+  }
+
+  text
 }

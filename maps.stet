@@ -3,7 +3,7 @@
 import ./positions { Origin, Position }
 import ./segments { Segments }
 
-pub type SourceMap { segments: Segments }
+pub type SourceMap { internal readonly segments: Segments }
 
 internal fn SourceMap.of(take segments: Segments) -> SourceMap { SourceMap { segments } }
 

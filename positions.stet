@@ -7,6 +7,12 @@ pub fn Position.is_before(self, other: Position) -> Bool {
   @line < other.line or (@line == other.line and @column < other.column)
 }
 
+// Returns the position that follows `run`, of which only the last byte may be a line break.
+internal fn Position.after(self, run: [u8]) -> Position {
+  if run.last() == '\n' { return Position { line: @line + 1, column: 0 } }
+  Position { line: @line, column: @column + width(run) }
+}
+
 // Where a fragment came from. The name is what the source calls it, such as a variable's name.
 pub data Origin { source: Text, line: Size, column: Size, name: Text? = none }
 

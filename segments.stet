@@ -19,9 +19,19 @@ pub fn Segments.new() -> Segments { Segments {} }
 pub fn Segments.origin_at(self, position: Position) -> Origin? { @origin_of(try @tag_at(position)) }
 
 fn Segments.tag_at(self, position: Position) -> Tag? {
-  started = @list.partition_point(segment => not position.is_before(segment.start))
-  segment = try @list.get(started - 1)
+  segment = try @list.get(@started_by(position) - 1)
   if segment.start.line == position.line { segment.tag } else { none }
+}
+
+// Returns the column where the next segment starts, or none if this line has no more.
+pub fn Segments.next_column(self, position: Position) -> Size? {
+  next = try @list.get(@started_by(position))
+  if next.start.line == position.line { next.start.column } else { none }
+}
+
+// Counts the segments that start at this position or before it.
+fn Segments.started_by(self, position: Position) -> Size {
+  @list.partition_point(segment => not position.is_before(segment.start))
 }
 
 pub fn Segments.origin_of(self, tag: Tag) -> Origin {

@@ -23,7 +23,14 @@ pub type Small = Int where 0 <= it <= 2
 pub data Tag { is_second_source: Bool, line: Small, column: Small, is_named: Bool }
 pub data Fragment { letters: List<Letter>, tag: Tag? }
 
-pub type Step = add(Fragment) | add_line(Fragment) | indented(Margin, List<Step>)
+// The last three build their steps separately, and append the result.
+pub type Step =
+  | add(Fragment)
+  | add_line(Fragment)
+  | indented(Margin, List<Step>)
+  | append(List<Step>)
+  | append_indented(Margin, List<Step>)
+  | append_wrapped(Fragment, List<Step>)
 
 pub data Cell { char: Char, origin: Origin? }
 
@@ -41,6 +48,11 @@ fn run(edit out: Builder, steps: [Step]) {
       :add(fragment) => out.add(fragment.text(), fragment.origin())
       :add_line(fragment) => out.add_line(fragment.text(), fragment.origin())
       :indented(margin, inner) => out.indented(margin.prefix, (edit body) => run(edit body, inner))
+      :append(inner) => out.append(real_output(inner))
+      :append_indented(margin, inner) => out.append(real_output(inner).indented(margin.prefix))
+      :append_wrapped(opening, inner) => {
+        out.append(real_output(inner).wrapped(opening.text(), ")", opening.origin()))
+      }
     }
   }
 }
@@ -71,6 +83,16 @@ fn imitate(edit page: List<Cell>, margin: Str, steps: [Step]) {
         place(edit page, margin, cells_of(fragment.text(), fragment.origin()) + cells_of("\n"))
       }
       :indented(more, inner) => imitate(edit page, margin + more.prefix, inner)
+      :append(inner) => place(edit page, margin, model_output(inner))
+      :append_indented(more, inner) => {
+        var block = List<Cell>()
+        place(edit block, more.prefix, model_output(inner))
+        place(edit page, margin, block)
+      }
+      :append_wrapped(opening, inner) => {
+        place(edit page, margin, cells_of(opening.text(), opening.origin()))
+        place(edit page, margin, model_output(inner) + cells_of(")", opening.origin()))
+      }
     }
   }
 }
