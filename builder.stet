@@ -1,7 +1,7 @@
 // Joins fragments into a text and its map.
 
 import ./maps { SourceMap }
-import ./positions { Origin, Position, columns_for }
+import ./positions { Origin, Position, columns_for, width }
 import ./segments { Segments }
 
 pub data Output { text: Text, map: SourceMap }
@@ -30,6 +30,26 @@ pub fn Builder.add(edit self, fragment: Str, origin: Origin? = none) {
 pub fn Builder.add_line(edit self, fragment: Str = "", origin: Origin? = none) {
   @add(fragment, origin)
   @add("\n")
+}
+
+// Appends text that was copied unchanged from `start` in a source. Its first line maps to `start`,
+// and each later one to the beginning of its own line there.
+pub fn Builder.add_copied(edit self, text: Str, start: Origin) {
+  for index, line in text.split_inclusive('\n') {
+    if index == 0 {
+      @add(line, start)
+    } else {
+      @add(line, Origin { source: start.source, line: start.line + index, column: 0 })
+    }
+  }
+}
+
+// Appends an untagged space, or a line break if the first line of `next` would then reach past
+// `line_width` columns. It appends nothing at the start of a line, and never appends `next` itself.
+pub fn Builder.space_or_break(edit self, next: Str, line_width: Size) {
+  if @end.column == 0 { return }
+  needed = 1 + width(next.cut('\n').0.trim_suffix("\r"))
+  @add(if @end.column + needed <= line_width { " " } else { "\n" })
 }
 
 // Appends a text that already has a map, and keeps its origins.

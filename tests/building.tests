@@ -64,3 +64,31 @@ test "an empty builder makes an empty text" {
   output = Builder().finish()
   expect output.text == "" and output.map.origin_at(at(0, 0)) is none
 }
+
+test "each line of copied text maps to its own line in the source" {
+  output = built((edit out) => out.add_copied("one\ntwo\nthree", origin("a", 10, 4, "raw")))
+  expect output.map.origin_at(at(0, 2)) == origin("a", 10, 4, "raw")
+  expect output.map.origin_at(at(1, 0)) == origin("a", 11, 0)
+  expect output.map.origin_at(at(2, 4)) == origin("a", 12, 0)
+}
+
+test "a long line breaks between fragments, and a fragment that's too long stays whole" {
+  output = built((edit out) => out.indented("  ", (edit body) => {
+    for word in ["aaa", "bb", "c", "dddddddddd", "e"] {
+      body.space_or_break(word, 8)
+      body.add(word, origin(word[..1]))
+    }
+  }))
+
+  expect output.text == "  aaa bb\n  c\n  dddddddddd\n  e"
+  expect picture(output) == ["..aaa.bb", "..c", "..dddddddddd", "..e"]
+}
+
+test "only the first line of the next fragment has to fit" {
+  output = built((edit out) => {
+    out.add("ab")
+    out.space_or_break(each("😀\nlonger", "cd\r\nlonger"), 5)
+  })
+
+  expect output.text == "ab "
+}

@@ -27,6 +27,8 @@ pub data Fragment { letters: List<Letter>, tag: Tag? }
 pub type Step =
   | add(Fragment)
   | add_line(Fragment)
+  | add_copied(List<Letter>, Tag)
+  | space_or_break(next_size: Small, half_width: Small)
   | indented(Margin, List<Step>)
   | append(List<Step>)
   | append_indented(Margin, List<Step>)
@@ -34,12 +36,14 @@ pub type Step =
 
 pub data Cell { char: Char, origin: Origin? }
 
-fn Fragment.text(self) -> Text { @letters.map(letter => "{letter.char}").join("") }
+fn text_of(letters: [Letter]) -> Text { letters.map(letter => "{letter.char}").join("") }
 
-fn Fragment.origin(self) -> Origin? {
-  tag = try @tag
-  name: Str? = if tag.is_named { "n{tag.line}" } else { none }
-  origin(if tag.is_second_source { "b" } else { "a" }, tag.line, tag.column, name)
+fn Fragment.text(self) -> Text { text_of(@letters) }
+fn Fragment.origin(self) -> Origin? { @tag.map(tag => tag.origin()) }
+
+fn Tag.origin(self) -> Origin {
+  name: Str? = if @is_named { "n{@line}" } else { none }
+  origin(if @is_second_source { "b" } else { "a" }, @line, @column, name)
 }
 
 fn run(edit out: Builder, steps: [Step]) {
@@ -47,6 +51,8 @@ fn run(edit out: Builder, steps: [Step]) {
     match step {
       :add(fragment) => out.add(fragment.text(), fragment.origin())
       :add_line(fragment) => out.add_line(fragment.text(), fragment.origin())
+      :add_copied(letters, tag) => out.add_copied(text_of(letters), tag.origin())
+      :space_or_break(size, half) => out.space_or_break("x".repeat(size), 2 * half)
       :indented(margin, inner) => out.indented(margin.prefix, (edit body) => run(edit body, inner))
       :append(inner) => out.append(real_output(inner))
       :append_indented(margin, inner) => out.append(real_output(inner).indented(margin.prefix))
@@ -81,6 +87,19 @@ fn imitate(edit page: List<Cell>, margin: Str, steps: [Step]) {
       :add(fragment) => place(edit page, margin, cells_of(fragment.text(), fragment.origin()))
       :add_line(fragment) => {
         place(edit page, margin, cells_of(fragment.text(), fragment.origin()) + cells_of("\n"))
+      }
+      :add_copied(letters, tag) => {
+        var current = tag.origin()
+        for letter in letters {
+          place(edit page, margin, [Cell { char: letter.char, origin: current }])
+          if letter is :line_feed { current = origin(current.source, current.line + 1) }
+        }
+      }
+      :space_or_break(size, half) => {
+        column = columns_of(page + cells_of("x")).last()?.0.column else panic("it has the x")
+        if column > 0 {
+          page.append(cells_of(if column + size < 2 * half { " " } else { "\n" }))
+        }
       }
       :indented(more, inner) => imitate(edit page, margin + more.prefix, inner)
       :append(inner) => place(edit page, margin, model_output(inner))
