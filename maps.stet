@@ -1,11 +1,51 @@
 // A finished map, and its lookups.
 
-import ./positions { Origin, Position }
+import ./positions { Origin, Position, Span }
 import ./segments { Segments }
 
-pub type SourceMap { internal readonly segments: Segments }
+// A tagged segment, under the place in a source that it came from.
+data Entry { source: Size, position: Position, segment: Size }
 
-internal fn SourceMap.of(take segments: Segments) -> SourceMap { SourceMap { segments } }
+pub type SourceMap { internal readonly segments: Segments, by_origin: List<Entry> }
+
+internal fn SourceMap.of(take segments: Segments) -> SourceMap {
+  var by_origin = List<Entry>()
+  for index, segment in segments.list {
+    if segment.tag is some(tag) {
+      position = Position { line: tag.line, column: tag.column }
+      by_origin.push(Entry { source: tag.source, position, segment: index })
+    }
+  }
+
+  by_origin.sort_with((a, b) => a.is_before(b.source, b.position))
+  SourceMap { segments, by_origin }
+}
+
+fn Entry.is_before(self, source: Size, position: Position) -> Bool {
+  @source < source or (@source == source and @position.is_before(position))
+}
 
 // Returns where the output at this position came from, or none if it's untagged.
 pub fn SourceMap.origin_at(self, position: Position) -> Origin? { @segments.origin_at(position) }
+
+// Returns all the output that came from exactly this position in a source, in the output's order.
+pub fn SourceMap.spans_from(self, source: Str, position: Position) -> List<Span> {
+  @spans_between(source, position, position)
+}
+
+// Returns all the output that came from this line of a source, ordered by its column there.
+pub fn SourceMap.spans_from_line(self, source: Str, line: Size) -> List<Span> {
+  @spans_between(source, Position { line, column: 0 }, Position { line, column: Size.largest() })
+}
+
+// Both ends are included.
+fn SourceMap.spans_between(self, source: Str, first: Position, last: Position) -> List<Span> {
+  id = @segments.sources.position(source) else return []
+  low = @by_origin.partition_point(entry => entry.is_before(id, first))
+  high = @by_origin.partition_point(entry => not entry.is_after(id, last))
+  @by_origin[low..high].map(entry => @segments.span(entry.segment))
+}
+
+fn Entry.is_after(self, source: Size, position: Position) -> Bool {
+  @source > source or (@source == source and position.is_before(@position))
+}

@@ -13,6 +13,16 @@ internal fn Position.after(self, run: [u8]) -> Position {
   Position { line: @line, column: @column + width(run) }
 }
 
+// Part of one line of output. It stops before `end_column`, or takes the rest of the line if that's
+// none.
+pub data Span { start: Position, end_column: Size? }
+
+pub fn Span.has(self, position: Position) -> Bool {
+  position.line == @start.line
+    and position.column >= @start.column
+    and (@end_column is not some(end) or position.column < end)
+}
+
 // Where a fragment came from. The name is what the source calls it, such as a variable's name.
 pub data Origin { source: Text, line: Size, column: Size, name: Text? = none }
 

@@ -1,6 +1,6 @@
 // The table behind a map. It's written once, from the start of the output to its end.
 
-import ./positions { Origin, Position }
+import ./positions { Origin, Position, Span }
 
 // An Origin whose source and name are indexes into the table's lists.
 pub data Tag { source: Size, line: Size, column: Size, name: Size? }
@@ -25,8 +25,18 @@ fn Segments.tag_at(self, position: Position) -> Tag? {
 
 // Returns the column where the next segment starts, or none if this line has no more.
 pub fn Segments.next_column(self, position: Position) -> Size? {
-  next = try @list.get(@started_by(position))
-  if next.start.line == position.line { next.start.column } else { none }
+  @column_on_line(@started_by(position), position.line)
+}
+
+// Returns the output that the segment at this index covers.
+pub fn Segments.span(self, index: Size) -> Span {
+  start = @list[index].start
+  Span { start, end_column: @column_on_line(index + 1, start.line) }
+}
+
+fn Segments.column_on_line(self, index: Int, line: Size) -> Size? {
+  segment = try @list.get(index)
+  if segment.start.line == line { segment.start.column } else { none }
 }
 
 // Counts the segments that start at this position or before it.

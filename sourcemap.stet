@@ -7,6 +7,7 @@ import ./maps
 import ./positions
 
 pub type Position = positions.Position
+pub type Span = positions.Span
 pub type Origin = positions.Origin
 pub type Builder = builder.Builder
 pub type Indent = builder.Indent
