@@ -1,5 +1,6 @@
 // A finished map, and its lookups.
 
+import ./encoding
 import ./positions { Origin, Position, Span }
 import ./segments { Segments }
 
@@ -37,6 +38,9 @@ pub fn SourceMap.spans_from(self, source: Str, position: Position) -> List<Span>
 pub fn SourceMap.spans_from_line(self, source: Str, line: Size) -> List<Span> {
   @spans_between(source, Position { line, column: 0 }, Position { line, column: Size.largest() })
 }
+
+// Returns the map as Source Map version 3 JSON. `file` is the name of the output that it describes.
+pub fn SourceMap.encode(self, file: Str? = none) -> Text { encoding.to_json(@segments, file) }
 
 // Both ends are included.
 fn SourceMap.spans_between(self, source: Str, first: Position, last: Position) -> List<Span> {
