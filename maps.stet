@@ -1,5 +1,6 @@
 // A finished map, and its lookups.
 
+import ./decoding
 import ./encoding
 import ./positions { Origin, Position, Span }
 import ./segments { Segments }
@@ -41,6 +42,11 @@ pub fn SourceMap.spans_from_line(self, source: Str, line: Size) -> List<Span> {
 
 // Returns the map as Source Map version 3 JSON. `file` is the name of the output that it describes.
 pub fn SourceMap.encode(self, file: Str? = none) -> Text { encoding.to_json(@segments, file) }
+
+// Reads Source Map version 3 JSON. It keeps the positions, sources and names, and no other field.
+pub fn SourceMap.decode(encoded: Str) -> SourceMap fails decoding.DecodeError {
+  SourceMap.of(decoding.from_json(encoded))
+}
 
 // Both ends are included.
 fn SourceMap.spans_between(self, source: Str, first: Position, last: Position) -> List<Span> {

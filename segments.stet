@@ -52,15 +52,23 @@ pub fn Segments.origin_of(self, tag: Tag) -> Origin {
 // Gives this origin to the rest of the line, from `start` on.
 pub fn Segments.mark(edit self, start: Position, origin: Origin?) {
   tag: Tag? = if origin is some(known) { @tag_for(known) } else { none }
+  @mark_tag(start, tag)
+}
+
+pub fn Segments.mark_tag(edit self, start: Position, tag: Tag?) {
   if @list.last() is some(last) and last.start == start { _ = @list.pop() }
   if not is_redundant(@list, Segment { start, tag }) { @list.push(Segment { start, tag }) }
 }
 
 fn Segments.tag_for(edit self, origin: Origin) -> Tag {
-  source = intern(edit @sources, origin.source)
-  name: Size? = if origin.name is some(text) { intern(edit @names, text) } else { none }
+  source = @add_source(origin.source)
+  name: Size? = if origin.name is some(text) { @add_name(text) } else { none }
   Tag { source, line: origin.line, column: origin.column, name }
 }
+
+// These return the text's index, and only add it if it's new.
+pub fn Segments.add_source(edit self, source: Str) -> Size { intern(edit @sources, source) }
+pub fn Segments.add_name(edit self, name: Str) -> Size { intern(edit @names, name) }
 
 fn intern(edit texts: Set<Text>, text: Str) -> Size {
   if texts.position(text) is some(index) { return index }

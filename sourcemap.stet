@@ -3,6 +3,7 @@
 pub module
 
 import ./builder
+import ./decoding
 import ./maps
 import ./positions
 
@@ -13,3 +14,4 @@ pub type Builder = builder.Builder
 pub type Indent = builder.Indent
 pub type Output = builder.Output
 pub type SourceMap = maps.SourceMap
+pub type DecodeError = decoding.DecodeError

@@ -1,0 +1,77 @@
+import sourcemap { Output, SourceMap }
+import ./helpers { at, origin, picture }
+import ./model { Step, columns_of, model_output, real_output }
+
+fn decoded(mappings: Str) -> SourceMap {
+  SourceMap.decode(`{"version":3,"sources":["a","b"],"names":["n"],"mappings":"` + mappings + `"}`)
+}
+
+test "a decoded map has the model's origins, and encodes the same again" (steps: List<Step>) {
+  encoded = real_output(steps).map.encode()
+  map = SourceMap.decode(encoded)
+  for (position, expected) in columns_of(model_output(steps)) {
+    expect map.origin_at(position) == expected
+  }
+
+  expect map.encode() == encoded
+}
+
+test "the largest positions survive encoding" {
+  far = origin("a", Size.largest(), Size.largest())
+  var out = sourcemap.Builder()
+  for tag in [far, origin("a"), far] { out.add("x", tag) }
+  map = SourceMap.decode(out.finish().map.encode())
+  expect map.origin_at(at(0, 1)) == origin("a") and map.origin_at(at(0, 2)) == far
+  expect map.spans_from_line("a", Size.largest()).size == 2
+}
+
+test "a minifier's map is read" {
+  map = SourceMap.decode(
+    `{"version":3,"file":"min.js","sourceRoot":"/the/root","sources":["one.js","two.js"],`
+      + `"sourcesContent":[null,"…"],"names":["bar","baz","n"],"x_extra":{},"mappings":`
+      + `"CAAC,IAAI,IAAM,SAAUA,GAClB,OAAOC,IAAID;CCDb,IAAI,IAAM,SAAUE,GAClB,OAAOA"}`
+  )
+
+  expect map.origin_at(at(0, 0)) is none and map.origin_at(at(1, 0)) is none
+  expect map.origin_at(at(0, 18)) == origin("/the/root/one.js", 0, 21, "bar")
+  expect map.origin_at(at(0, 30)) == origin("/the/root/one.js", 1, 10, "baz")
+  expect map.origin_at(at(1, 21)) == origin("/the/root/two.js", 1, 3)
+  expect map.origin_at(at(1, 99)) == origin("/the/root/two.js", 1, 10, "n")
+}
+
+test "segments may be out of order, repeated, empty or padded" {
+  mappings = each("ECAA,FDAA", "ACAA,ADAA,ECAA", ",AAAA,,ECAA,", "ggggggggggggggggAAAA,ECAA")
+  expect picture(Output { text: "wxyz", map: decoded(mappings) }) == ["aabb"]
+}
+
+test "a source that's listed twice is one source, and a null one has an empty name" {
+  map = SourceMap.decode(`{"version":3,"sources":["a",null,"a"],"mappings":"AAAA,CCAA,CCAA"}`)
+  expect map.spans_from("a", at(0, 0)).size == 2
+  expect map.origin_at(at(0, 1)) == origin("")
+}
+
+test "a root's own slash isn't doubled" {
+  map = SourceMap.decode(`{"version":3,"sourceRoot":"src/","sources":["a"],"mappings":"AAAA"}`)
+  expect map.origin_at(at(0, 0)) == origin("src/a")
+}
+
+test "an appended character has the origin of its first column" {
+  output = Output { text: "😀x\ny", map: decoded("AAAA,CCAA,SDAA;ACAA") }.wrapped("(", ")")
+  expect picture(output) == [".aab", "b."]
+}
+
+test "what isn't a version 3 map is refused" {
+  expect SourceMap.decode(each("", "[]", "\{}", `{"version":3}`)) fails :not_a_map(_)
+  expect SourceMap.decode(`{"version":2,"mappings":""}`) fails :unsupported_version(2)
+  expect SourceMap.decode(`{"version":3,"sections":[]}`) fails :has_sections
+}
+
+test "a malformed segment is refused" {
+  bad = each("AA", "AAA", "AAAAAA", "g", "AAA=", "é", "///////////f", "ggggggggggggggB")
+  expect decoded("AAAA;;{bad}") fails :malformed_segment(6)
+}
+
+test "a negative position, or a source or a name that isn't listed, is refused" {
+  bad = each("D", "ADAA", "AEAA", "AADA", "AAAD", "AAAAC", "AAAAD")
+  expect decoded("AAAA,{bad}") fails :segment_out_of_range(5)
+}
