@@ -40,6 +40,35 @@ pub fn SourceMap.spans_from_line(self, source: Str, line: Size) -> List<Span> {
   @spans_between(source, Position { line, column: 0 }, Position { line, column: Size.largest() })
 }
 
+// Chains this map through an earlier stage, whose output this map calls `source`. Origins in other
+// sources stay as they are.
+pub fn SourceMap.through(self, source: Str, take earlier: SourceMap) -> SourceMap {
+  var stages = Map<Text, SourceMap>()
+  stages[source] = earlier
+  @through_all(stages)
+}
+
+// Chains this map through the stages that made its sources, each under the name of its output. An
+// origin goes back one stage at most, even if it arrives in a source that has one of those names.
+pub fn SourceMap.through_all(self, stages: Map<Text, SourceMap>) -> SourceMap {
+  var composed = Segments()
+  for segment in @segments.list {
+    origin = segment.tag.map(tag => @segments.origin_of(tag))
+    composed.mark(segment.start, traced(origin, stages))
+  }
+
+  SourceMap.of(composed)
+}
+
+fn traced(origin: Origin?, stages: Map<Text, SourceMap>) -> Origin? {
+  known = try origin
+  if stages.get(known.source) is some(earlier) {
+    earlier.origin_at(known.position())
+  } else {
+    known
+  }
+}
+
 // Returns the map as Source Map version 3 JSON. `file` is the name of the output that it describes.
 pub fn SourceMap.encode(self, file: Str? = none) -> Text { encoding.to_json(@segments, file) }
 

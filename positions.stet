@@ -26,6 +26,8 @@ pub fn Span.has(self, position: Position) -> Bool {
 // Where a fragment came from. The name is what the source calls it, such as a variable's name.
 pub data Origin { source: Text, line: Size, column: Size, name: Text? = none }
 
+pub fn Origin.position(self) -> Position { Position { line: @line, column: @column } }
+
 // Returns how many columns a text without line breaks takes.
 pub fn width(text: [u8]) -> Int { text.sum(byte => columns_for(byte)) }
 
