@@ -1,0 +1,68 @@
+// Takes a million fragments through each call, on many lines and then on one. Work that's quadratic
+// in either shape would take hours.
+
+import sourcemap { Builder, Origin, Output, Position, SourceMap }
+
+const fragment_count = 1_000_000
+const source_count = 1000
+
+data WrongAnswer { fragment: Int }
+
+fn origin_of(n: Size) -> Origin {
+  Origin {
+    source: "src/{n % source_count}.calc",
+    line: n / source_count,
+    column: 4,
+    name: "v{n % 77}",
+  }
+}
+
+// Each fragment takes four columns, with the untagged space that follows it.
+fn position_of(n: Size, per_line: Size, margin: Size) -> Position {
+  Position { line: n / per_line, column: margin + 4 * (n % per_line) }
+}
+
+fn stage(per_line: Size, origin: fn(Size) -> Origin) -> Output {
+  var out = Builder()
+  for n in 0..fragment_count {
+    out.add("a😀", origin(n))
+    out.add(if (n + 1) % per_line == 0 { "\n" } else { " " })
+  }
+
+  out.finish()
+}
+
+fn check(map: SourceMap, per_line: Size) {
+  for n in 0..fragment_count {
+    (origin, start) = (origin_of(n), position_of(n, per_line, 2))
+    spans = map.spans_from(origin.source, origin.position())
+    is_right = map.origin_at(start) == origin
+      and map.origin_at(Position { ..start, column: start.column + 3 }) is none
+      and spans.map(span => span.start) == [start]
+    if not is_right { fail WrongAnswer { fragment: n } }
+  }
+}
+
+fn timed<R: Owned, E>(label: Str, work: fn() -> R fails E) -> R fails E {
+  start = Clock.monotonic()
+  value = work()
+  Console.print("  {label}: {(Clock.monotonic() - start).ms()} ms")
+  value
+}
+
+fn main() {
+  for per_line in [10, fragment_count] {
+    Console.print("{per_line} fragments to a line")
+    first = timed("build", () => stage(per_line, origin_of))
+    second = stage(per_line, n => {
+      position = position_of(n, per_line, 0)
+      Origin { source: "middle", line: position.line, column: position.column }
+    })
+
+    indented = timed("indent", () => second.indented("  "))
+    composed = timed("compose", () => indented.map.through("middle", first.map))
+    encoded = timed("encode", () => composed.encode())
+    decoded = timed("decode", () => SourceMap.decode(encoded))
+    timed("look up", () => check(decoded, per_line))
+  }
+}
