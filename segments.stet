@@ -13,13 +13,27 @@ pub type Segments {
   pub readonly sources: Set<Text> = Set(),
   pub readonly names: Set<Text> = Set(),
 }
+  claim is_ascending(@list)
+  claim every segment in @list { is_listed(segment.tag, @sources.size, @names.size) }
 
-pub fn Segments.new() -> Segments { Segments {} }
+pub fn Segments.new() -> Segments {
+  claim result.list.is_empty()
 
-pub fn Segments.origin_at(self, position: Position) -> Origin? { @origin_of(try @tag_at(position)) }
+  Segments {}
+}
+
+pub fn Segments.origin_at(self, position: Position) -> Origin? {
+  claim result == @lookup(position)
+
+  @origin_of(try @tag_at(position))
+}
 
 fn Segments.tag_at(self, position: Position) -> Tag? {
-  segment = try @list.get(@started_by(position) - 1)
+  claim result == tag_in(@list, position)
+
+  started = @started_by(position)
+  proof tag_is_last_started(@list, position, started)
+  segment = try @list.get(started - 1)
   if segment.start.line == position.line { segment.tag } else { none }
 }
 
@@ -41,26 +55,66 @@ fn Segments.column_on_line(self, index: Int, line: Size) -> Size? {
 
 // Counts the segments that start at this position or before it.
 fn Segments.started_by(self, position: Position) -> Size {
+  claim splits_at(@list, position, result)
+
   @list.partition_point(segment => not position.is_before(segment.start))
 }
 
 pub fn Segments.origin_of(self, tag: Tag) -> Origin {
+  require is_listed(tag, @sources.size, @names.size)
+  claim some(result) == @resolve(tag)
+
   name: Text? = if tag.name is some(index) { @names.key_at(index) } else { none }
   Origin { source: @sources.key_at(tag.source), line: tag.line, column: tag.column, name }
 }
 
 // Gives this origin to the rest of the line, from `start` on.
 pub fn Segments.mark(edit self, start: Position, origin: Origin?) {
+  require @ends_by(start)
+  claim @ends_by(start)
+  claim every position: Position {
+    @lookup(position)
+      == if position.is_before(start) {
+        (old self).lookup(position)
+      } else if position.line == start.line {
+        origin
+      } else {
+        none
+      }
+  }
+
   tag: Tag? = if origin is some(known) { @tag_for(known) } else { none }
   @mark_tag(start, tag)
 }
 
 pub fn Segments.mark_tag(edit self, start: Position, tag: Tag?) {
+  require @ends_by(start), is_listed(tag, @sources.size, @names.size)
+  claim @ends_by(start)
+  claim identical(@sources, old @sources) and identical(@names, old @names)
+  claim every position: Position {
+    tag_in(@list, position)
+      == if position.is_before(start) {
+        tag_in(old @list, position)
+      } else if position.line == start.line {
+        tag
+      } else {
+        none
+      }
+  }
+
   if @list.last() is some(last) and last.start == start { _ = @list.pop() }
   if not is_redundant(@list, Segment { start, tag }) { @list.push(Segment { start, tag }) }
 }
 
+// Whether no segment starts after this position.
+pub fn Segments.ends_by(self, position: Position) -> Bool {
+  @list.last() is not some(last) or not position.is_before(last.start)
+}
+
 fn Segments.tag_for(edit self, origin: Origin) -> Tag {
+  claim @resolve(result) == origin and @list == old @list
+  claim every position: Position { @lookup(position) == (old self).lookup(position) }
+
   source = @add_source(origin.source)
   name: Size? = if origin.name is some(text) { @add_name(text) } else { none }
   Tag { source, line: origin.line, column: origin.column, name }
@@ -71,6 +125,10 @@ pub fn Segments.add_source(edit self, source: Str) -> Size { intern(edit @source
 pub fn Segments.add_name(edit self, name: Str) -> Size { intern(edit @names, name) }
 
 fn intern(edit texts: Set<Text>, text: Str) -> Size {
+  claim result < texts.size and texts.key_at(result) == text
+  claim texts.size >= old texts.size
+  claim every index in 0..old texts.size { texts.key_at(index) == (old texts).key_at(index) }
+
   if texts.position(text) is some(index) { return index }
   texts.add(text)
   texts.size - 1
@@ -81,4 +139,55 @@ fn intern(edit texts: Set<Text>, text: Str) -> Size {
 fn is_redundant(earlier: [Segment], segment: Segment) -> Bool {
   last = earlier.last() else return segment.tag is none
   last.tag == segment.tag and (segment.tag is none or last.start.line == segment.start.line)
+}
+
+fn is_listed(tag: Tag?, source_count: Size, name_count: Size) -> Bool {
+  known = tag else return true
+  known.source < source_count and (known.name is not some(name) or name < name_count)
+}
+
+// What a table means, for the claims.
+
+pub spec fn Segments.lookup(self, position: Position) -> Origin? {
+  @resolve(tag_in(@list, position))
+}
+
+// A position has the tag of the last segment that starts by then, if that's on the same line.
+pub spec fn tag_in(list: [Segment], position: Position) -> Tag? {
+  claim result is none or any segment in list { segment.tag == result }
+
+  last = list.last() else return none
+  if position.is_before(last.start) { return tag_in(list[..list.size - 1], position) }
+  if last.start.line == position.line { last.tag } else { none }
+}
+
+pub spec fn Segments.resolve(self, tag: Tag?) -> Origin? {
+  known = try tag
+  if not is_listed(tag, @sources.size, @names.size) { return none }
+  name: Text? = if known.name is some(index) { @names.key_at(index) } else { none }
+  Origin { source: @sources.key_at(known.source), line: known.line, column: known.column, name }
+}
+
+spec fn is_ascending(list: [Segment]) -> Bool {
+  every i in 0..list.size {
+    every j in 0..i { list[j].start.is_before(list[i].start) }
+  }
+}
+
+// Whether just the first `count` segments start at this position or before it.
+pub spec fn splits_at(list: [Segment], position: Position, count: Int) -> Bool {
+  0 <= count <= list.size
+    and every i in 0..list.size { position.is_before(list[i].start) == (i >= count) }
+}
+
+pub proof fn tag_is_last_started(list: [Segment], position: Position, count: Int) {
+  require splits_at(list, position, count)
+  claim tag_in(list, position)
+    == if count > 0 and list[count - 1].start.line == position.line {
+      list[count - 1].tag
+    } else {
+      none
+    }
+
+  if count < list.size { tag_is_last_started(list[..list.size - 1], position, count) }
 }
