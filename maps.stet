@@ -3,7 +3,7 @@
 import ./decoding
 import ./encoding
 import ./positions { Origin, Position, Span }
-import ./segments { Segments }
+import ./segments { Segments, tag_in }
 
 // A tagged segment, under the place in a source that it came from.
 data Entry { source: Size, position: Position, segment: Size }
@@ -11,6 +11,8 @@ data Entry { source: Size, position: Position, segment: Size }
 pub type SourceMap { internal readonly segments: Segments, by_origin: List<Entry> }
 
 internal fn SourceMap.of(take segments: Segments) -> SourceMap {
+  claim identical(result.segments, old segments)
+
   var by_origin = List<Entry>()
   for index, segment in segments.list {
     if segment.tag is some(tag) {
@@ -28,7 +30,14 @@ fn Entry.is_before(self, source: Size, position: Position) -> Bool {
 }
 
 // Returns where the output at this position came from, or none if it's untagged.
-pub fn SourceMap.origin_at(self, position: Position) -> Origin? { @segments.origin_at(position) }
+pub fn SourceMap.origin_at(self, position: Position) -> Origin? {
+  claim result == @lookup(position)
+
+  @segments.origin_at(position)
+}
+
+// What `origin_at` returns, for claims to use.
+pub spec fn SourceMap.lookup(self, position: Position) -> Origin? { @segments.lookup(position) }
 
 // Returns all the output that came from exactly this position in a source, in the output's order.
 pub fn SourceMap.spans_from(self, source: Str, position: Position) -> List<Span> {
@@ -43,6 +52,15 @@ pub fn SourceMap.spans_from_line(self, source: Str, line: Size) -> List<Span> {
 // Chains this map through an earlier stage, whose output this map calls `source`. Origins in other
 // sources stay as they are.
 pub fn SourceMap.through(self, source: Str, take earlier: SourceMap) -> SourceMap {
+  claim every position: Position {
+    result.lookup(position) == match @lookup(position) {
+      some(origin) if origin.source == source => {
+        (old earlier).lookup(Position { line: origin.line, column: origin.column })
+      }
+      other => other
+    }
+  }
+
   var stages = Map<Text, SourceMap>()
   stages[source] = earlier
   @through_all(stages)
@@ -51,8 +69,24 @@ pub fn SourceMap.through(self, source: Str, take earlier: SourceMap) -> SourceMa
 // Chains this map through the stages that made its sources, each under the name of its output. An
 // origin goes back one stage at most, even if it arrives in a source that has one of those names.
 pub fn SourceMap.through_all(self, stages: Map<Text, SourceMap>) -> SourceMap {
+  claim every position: Position {
+    result.lookup(position) == in_turn(@lookup(position), stages)
+  }
+
+  // Composing never makes up an origin for untagged text.
+  claim every position: Position {
+    if @lookup(position) is none { result.lookup(position) is none }
+  }
+
   var composed = Segments()
-  for segment in @segments.list {
+  for at, segment in @segments.list {
+    invariant at == 0 or composed.ends_by(@segments.list[at - 1].start)
+    invariant at > 0 or composed.list.is_empty()
+    invariant every position: Position {
+      composed.lookup(position)
+        == in_turn(@segments.resolve(tag_in(@segments.list[..at], position)), stages)
+    }
+
     origin = segment.tag.map(tag => @segments.origin_of(tag))
     composed.mark(segment.start, traced(origin, stages))
   }
@@ -61,12 +95,21 @@ pub fn SourceMap.through_all(self, stages: Map<Text, SourceMap>) -> SourceMap {
 }
 
 fn traced(origin: Origin?, stages: Map<Text, SourceMap>) -> Origin? {
+  claim result == in_turn(origin, stages)
+
   known = try origin
   if stages.get(known.source) is some(earlier) {
     earlier.origin_at(known.position())
   } else {
     known
   }
+}
+
+// Takes one stage's answer, and looks it up in the stage before.
+pub spec fn in_turn(answer: Origin?, stages: Map<Text, SourceMap>) -> Origin? {
+  origin = try answer
+  if not stages.has(origin.source) { return origin }
+  stages[origin.source].lookup(Position { line: origin.line, column: origin.column })
 }
 
 // Returns the map as Source Map version 3 JSON. `file` is the name of the output that it describes.
