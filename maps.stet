@@ -3,12 +3,24 @@
 import ./decoding
 import ./encoding
 import ./positions { Origin, Position, Span }
-import ./segments { Segments, tag_in }
+import ./segments { Segments, covers, tag_has_a_segment, tag_in, tag_is_last_started }
 
 // A tagged segment, under the place in a source that it came from.
 data Entry { source: Size, position: Position, segment: Size }
 
 pub type SourceMap { internal readonly segments: Segments, by_origin: List<Entry> }
+  claim @by_origin.sorted((a, b) => a.is_before(b.source, b.position))
+  claim every entry in @by_origin { describes(entry, @segments) }
+  claim every index, segment in @segments.list {
+    segment.tag is none or any entry in @by_origin { entry.segment == index }
+  }
+
+spec fn describes(entry: Entry, segments: Segments) -> Bool {
+  entry.segment < segments.list.size
+    and segments.list[entry.segment].tag is some(tag)
+    and tag.source == entry.source
+    and entry.position == Position { line: tag.line, column: tag.column }
+}
 
 internal fn SourceMap.of(take segments: Segments) -> SourceMap {
   claim identical(result.segments, old segments)
@@ -41,11 +53,24 @@ pub spec fn SourceMap.lookup(self, position: Position) -> Origin? { @segments.lo
 
 // Returns all the output that came from exactly this position in a source, in the output's order.
 pub fn SourceMap.spans_from(self, source: Str, position: Position) -> List<Span> {
+  claim every output: Position {
+    result.any(span => span.has(output))
+      == (@lookup(output) is some(origin)
+        and origin.source == source
+        and origin.line == position.line
+        and origin.column == position.column)
+  }
+
   @spans_between(source, position, position)
 }
 
 // Returns all the output that came from this line of a source, ordered by its column there.
 pub fn SourceMap.spans_from_line(self, source: Str, line: Size) -> List<Span> {
+  claim every output: Position {
+    result.any(span => span.has(output))
+      == (@lookup(output) is some(origin) and origin.source == source and origin.line == line)
+  }
+
   @spans_between(source, Position { line, column: 0 }, Position { line, column: Size.largest() })
 }
 
@@ -122,10 +147,57 @@ pub fn SourceMap.decode(encoded: Str) -> SourceMap fails decoding.DecodeError {
 
 // Both ends are included.
 fn SourceMap.spans_between(self, source: Str, first: Position, last: Position) -> List<Span> {
+  require not last.is_before(first)
+  claim every output: Position {
+    result.any(span => span.has(output)) == is_between(@lookup(output), source, first, last)
+  }
+
   id = @segments.sources.position(source) else return []
   low = @by_origin.partition_point(entry => entry.is_before(id, first))
   high = @by_origin.partition_point(entry => not entry.is_after(id, last))
-  @by_origin[low..high].map(entry => @segments.span(entry.segment))
+  spans = @by_origin[low..high].map(entry => @segments.span(entry.segment))
+
+  prove every at, entry in @by_origin {
+    (low <= at < high)
+      == is_between(@segments.resolve(@segments.list[entry.segment].tag), source, first, last)
+  }
+
+  prove every output: Position {
+    every at in low..high {
+      if spans[at - low].has(output) { is_between(@lookup(output), source, first, last) }
+    }
+  } by {
+    tag_is_last_started(@segments.list, output, @by_origin[at].segment + 1)
+  }
+
+  prove every output: Position {
+    every at, entry in @by_origin {
+      if covers(@segments.list, entry.segment, output)
+          and is_between(
+            @segments.resolve(@segments.list[entry.segment].tag),
+            source,
+            first,
+            last,
+          ) {
+        spans[at - low].has(output)
+      }
+    }
+  }
+
+  prove every output: Position {
+    if is_between(@lookup(output), source, first, last) { spans.any(span => span.has(output)) }
+  } by {
+    tag_has_a_segment(@segments.list, output)
+  }
+
+  spans
+}
+
+spec fn is_between(answer: Origin?, source: Str, first: Position, last: Position) -> Bool {
+  answer is some(origin)
+    and origin.source == source
+    and not origin.position().is_before(first)
+    and not last.is_before(origin.position())
 }
 
 fn Entry.is_after(self, source: Size, position: Position) -> Bool {

@@ -39,11 +39,32 @@ fn Segments.tag_at(self, position: Position) -> Tag? {
 
 // Returns the column where the next segment starts, or none if this line has no more.
 pub fn Segments.next_column(self, position: Position) -> Size? {
-  @column_on_line(@started_by(position), position.line)
+  claim if result is some(column) { column > position.column }
+  claim every later: Position {
+    if Span { start: position, end_column: result }.has(later) {
+      @lookup(later) == @lookup(position)
+    }
+  }
+
+  started = @started_by(position)
+  proof tag_is_last_started(@list, position, started)
+  prove every later: Position {
+    if splits_at(@list, later, started) and later.line == position.line {
+      tag_in(@list, later) == tag_in(@list, position)
+    }
+  } by {
+    tag_is_last_started(@list, later, started)
+  }
+
+  @column_on_line(started, position.line)
 }
 
 // Returns the output that the segment at this index covers.
 pub fn Segments.span(self, index: Size) -> Span {
+  require index < @list.size
+  claim result.start == @list[index].start
+  claim every position: Position { result.has(position) == covers(@list, index, position) }
+
   start = @list[index].start
   Span { start, end_column: @column_on_line(index + 1, start.line) }
 }
@@ -180,6 +201,10 @@ pub spec fn splits_at(list: [Segment], position: Position, count: Int) -> Bool {
     and every i in 0..list.size { position.is_before(list[i].start) == (i >= count) }
 }
 
+pub spec fn covers(list: [Segment], index: Int, position: Position) -> Bool {
+  index > -1 and splits_at(list, position, index + 1) and list[index].start.line == position.line
+}
+
 pub proof fn tag_is_last_started(list: [Segment], position: Position, count: Int) {
   require splits_at(list, position, count)
   claim tag_in(list, position)
@@ -190,4 +215,15 @@ pub proof fn tag_is_last_started(list: [Segment], position: Position, count: Int
     }
 
   if count < list.size { tag_is_last_started(list[..list.size - 1], position, count) }
+}
+
+pub proof fn tag_has_a_segment(list: [Segment], position: Position) {
+  require is_ascending(list)
+  claim tag_in(list, position) is none or any index in 0..list.size {
+    covers(list, index, position) and list[index].tag == tag_in(list, position)
+  }
+
+  count = list.partition_point(segment => not position.is_before(segment.start))
+  tag_is_last_started(list, position, count)
+  prove tag_in(list, position) is none or covers(list, count - 1, position)
 }
