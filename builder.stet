@@ -1,5 +1,9 @@
 // Joins fragments into a text and its map.
 
+import ./cells {
+  Cell, cell, cells_of, characters_advance, end_after_run, end_of, end_on_same_line, is_run, margin,
+  placed, placing_a_run, placing_in_parts, stamped,
+}
 import ./maps { SourceMap }
 import ./positions { Origin, Position, columns_for, width }
 import ./segments { Segments }
@@ -10,19 +14,35 @@ pub data Output { text: Text, map: SourceMap }
 pub type Indent = Text where not it.has('\n')
 
 pub type Builder { text: Text, end: Position, segments: Segments, indentation: Indent }
+  claim @end == end_of(@text) and @segments.ends_by(@end)
+
+// The claims describe a builder or an output as its bytes, each with the origin that a lookup
+// gives.
+internal spec fn Builder.cells(self) -> [Cell] { cells_of(@text, @segments) }
+internal spec fn Output.cells(self) -> [Cell] { cells_of(@text, @map.segments) }
 
 pub fn Builder.new() -> Builder {
+  claim result.cells() == [] and result.indentation == ""
+
   Builder { text: "", end: Position { line: 0, column: 0 }, segments: Segments(), indentation: "" }
 }
 
 // Appends a fragment, which may have several lines. All of it maps to `origin`.
 pub fn Builder.add(edit self, fragment: Str, origin: Origin? = none) {
-  var rest = fragment
-  while not rest.is_empty() {
-    line = first_line(rest)
-    if @needs_indentation(line[0]) { @write(@indentation, none) }
-    @write(line, origin)
-    rest = rest[line.size..]
+  claim @cells() == placed((old self).cells(), @indentation, stamped(fragment, origin))
+  claim @indentation == old @indentation
+
+  spec (page, cells) = (@cells(), stamped(fragment, origin))
+  var done = 0
+  while done < fragment.size {
+    invariant 0 <= done <= fragment.size and @indentation == old @indentation
+    invariant @cells() == placed(page, @indentation, cells[..done])
+
+    line = first_line(fragment[done..])
+    @add_run(line, origin)
+    prove stamped(line, origin) == cells[done..done + line.size]
+    proof placing_in_parts(page, @indentation, cells, done, done + line.size)
+    done += line.size
   }
 }
 
@@ -47,7 +67,7 @@ pub fn Builder.add_copied(edit self, text: Str, start: Origin) {
 // Appends an untagged space, or a line break if the first line of `next` would then reach past
 // `line_width` columns. It appends nothing at the start of a line, and never appends `next` itself.
 pub fn Builder.space_or_break(edit self, next: Str, line_width: Size) {
-  if @end.column == 0 { return }
+  if @is_at_line_start() { return }
   needed = 1 + width(next.cut('\n').0.trim_suffix("\r"))
   @add(if @end.column + needed <= line_width { " " } else { "\n" })
 }
@@ -77,8 +97,14 @@ pub fn Builder.indented<E>(edit self, indent: Indent, body: fn(edit Builder) fai
 }
 
 pub fn Builder.finish(take self) -> Output {
+  claim result.cells() == (old self).cells()
+
   // Text that someone appends later, such as a link to the map, mustn't inherit the last origin.
   @segments.mark(@end, none)
+  prove every at in 0..@text.size { @cells()[at] == (old self).cells()[at] } by {
+    if columns_for(@text[at]) > 0 { characters_advance(@text, at) }
+  }
+
   Output { text: @text, map: SourceMap.of(@segments) }
 }
 
@@ -99,19 +125,49 @@ pub fn Output.wrapped(self, opening: Str, closing: Str, origin: Origin? = none) 
 }
 
 // Indentation waits for a line's first byte, so that an empty line gets no trailing spaces.
-fn Builder.needs_indentation(self, next: u8) -> Bool {
-  @end.column == 0 and not @indentation.is_empty() and next != '\n' and next != '\r'
+fn Builder.add_run(edit self, run: Str, origin: Origin?) {
+  proved require not run.is_empty() and is_run(run)
+  claim @cells() == placed((old self).cells(), @indentation, stamped(run, origin))
+  claim @indentation == old @indentation
+
+  proof placing_a_run(@cells(), @indentation, stamped(run, origin))
+  if @is_at_line_start() and not @indentation.is_empty() and run[0] != '\n' and run[0] != '\r' {
+    @write(@indentation, none)
+  }
+
+  @write(run, origin)
 }
 
-// Only the last byte of `run` may be a line break.
+fn Builder.is_at_line_start(self) -> Bool { @text.is_empty() or @text.bytes.last() == '\n' }
+
 fn Builder.write(edit self, run: Str, origin: Origin?) {
+  proved require not run.is_empty() and is_run(run)
+  claim @cells() == (old self).cells() + stamped(run, origin)
+  claim @indentation == old @indentation
+
+  spec start = @text.size
   @segments.mark(@end, origin)
   @text.add(run)
   @end = @end.after(run)
+
+  prove @text.bytes[..start] == (old @text).bytes and @text.bytes[start..] == run.bytes
+  proof end_after_run(@text, start, @text.size)
+  prove every at in 0..start { cells_of(@text, @segments)[at] == (old self).cells()[at] } by {
+    prove @text.bytes[..at] == (old @text).bytes[..at]
+    if columns_for(@text[at]) > 0 { characters_advance(old @text, at) }
+  }
+
+  prove every at in start..@text.size {
+    cells_of(@text, @segments)[at] == cell(run[at - start], origin)
+  } by {
+    end_on_same_line(@text, start, at)
+  }
 }
 
 // The line includes its line break, if it has one.
 fn first_line(text: Str) -> Str {
+  claim result.bytes.is_prefix_of(text) and is_run(result) and result.is_empty() == text.is_empty()
+
   if text.find('\n') is some(at) { text[..at + 1] } else { text }
 }
 

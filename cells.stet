@@ -1,0 +1,117 @@
+// What a text and its map mean, for the builder's claims: a list of bytes, each with its origin.
+
+import ./positions { Origin, Position, columns_for, width }
+import ./segments { Segments }
+
+pub data Cell { byte: u8, origin: Origin? }
+
+// A character's origin is kept with its first byte.
+pub spec fn cell(byte: u8, origin: Origin?) -> Cell {
+  Cell { byte, origin: if columns_for(byte) > 0 { origin } else { none } }
+}
+
+// A fragment, as its author meant it.
+pub spec fn stamped(fragment: [u8], origin: Origin?) -> [Cell] {
+  fragment.map(byte => cell(byte, origin))
+}
+
+// A text, with what the map says at the position of each character.
+pub spec fn cells_of(text: [u8], segments: Segments) -> [Cell] {
+  require text.size <= 1 << 48
+  claim result.size == text.size
+  claim every at in 0..text.size {
+    result[at] == cell(text[at], segments.lookup(end_of(text[..at])))
+  }
+
+  last = text.last() else return []
+  before = text[..text.size - 1]
+  cells_of(before, segments) + [cell(last, segments.lookup(end_of(before)))]
+}
+
+// The position of whatever comes after this text.
+pub spec fn end_of(text: [u8]) -> Position {
+  require text.size <= 1 << 48
+  claim result.line <= text.size and result.column <= 2 * text.size
+
+  last = text.last() else return Position { line: 0, column: 0 }
+  before = end_of(text[..text.size - 1])
+  if last == '\n' { return Position { line: before.line + 1, column: 0 } }
+  Position { line: before.line, column: before.column + columns_for(last) }
+}
+
+// The page with these cells added, and with untagged indentation before each line that isn't empty.
+pub spec fn placed(page: [Cell], indentation: [u8], cells: [Cell]) -> [Cell] {
+  last = cells.last() else return page
+  before = placed(page, indentation, cells[..cells.size - 1])
+  before + margin(before, indentation, last.byte) + [last]
+}
+
+pub spec fn margin(page: [Cell], indentation: [u8], next: u8) -> [Cell] {
+  starts_line = page.size == 0 or page[page.size - 1].byte == '\n'
+  if starts_line and next != '\n' and next != '\r' { stamped(indentation, none) } else { [] }
+}
+
+// Whether only the last byte may be a line break.
+pub spec fn is_run(text: [u8]) -> Bool {
+  every at in 0..text.size - 1 { text[at] != '\n' }
+}
+
+// Placing cells loses no tag, moves none to another character, and makes none up.
+pub proof fn placing_keeps_tags(page: [Cell], indentation: [u8], cells: [Cell]) {
+  claim tagged(placed(page, indentation, cells)) == tagged(page) + tagged(cells)
+
+  if cells.size > 0 {
+    placing_keeps_tags(page, indentation, cells[..cells.size - 1])
+    prove tagged(stamped(indentation, none)) == []
+  }
+}
+
+pub spec fn tagged(cells: [Cell]) -> [Cell] { cells.filter(each => each.origin is not none) }
+
+pub proof fn placing_in_parts(
+  page: [Cell],
+  indentation: [u8],
+  cells: [Cell],
+  middle: Int,
+  end: Int,
+) {
+  require 0 <= middle <= end <= cells.size
+  decreases end
+  claim placed(page, indentation, cells[..end])
+    == placed(placed(page, indentation, cells[..middle]), indentation, cells[middle..end])
+
+  if end > middle { placing_in_parts(page, indentation, cells, middle, end - 1) }
+}
+
+pub proof fn placing_a_run(page: [Cell], indentation: [u8], run: [Cell]) {
+  require run.size > 0, every at in 0..run.size - 1 { run[at].byte != '\n' }
+  claim placed(page, indentation, run) == page + margin(page, indentation, run[0].byte) + run
+
+  if run.size > 1 { placing_a_run(page, indentation, run[..run.size - 1]) }
+}
+
+pub proof fn end_on_same_line(text: [u8], start: Int, end: Int) {
+  require text.size <= 1 << 48, 0 <= start <= end <= text.size
+  require every at in start..end { text[at] != '\n' }
+  decreases end
+  claim end_of(text[..end]).line == end_of(text[..start]).line
+  claim end_of(text[..end]).column
+    == end_of(text[..start]).column + text[start..end].sum(byte => columns_for(byte))
+  claim end_of(text[..end]).column >= end_of(text[..start]).column
+
+  if end > start { end_on_same_line(text, start, end - 1) }
+}
+
+pub proof fn characters_advance(text: [u8], at: Int) {
+  require text.size <= 1 << 48, 0 <= at < text.size, columns_for(text[at]) > 0
+  claim end_of(text[..at]).is_before(end_of(text))
+
+  if at < text.size - 1 { characters_advance(text[..text.size - 1], at) }
+}
+
+pub proof fn end_after_run(text: [u8], start: Int, end: Int) {
+  require text.size <= 1 << 48, 0 <= start < end <= text.size, is_run(text[start..end])
+  claim end_of(text[..end]) == end_of(text[..start]).after(text[start..end])
+
+  end_on_same_line(text, start, end - 1)
+}
