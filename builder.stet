@@ -2,7 +2,7 @@
 
 import ./cells {
   Cell, cell, cells_of, characters_advance, end_after_run, end_of, end_on_same_line, is_run, margin,
-  placed, placing_a_run, placing_in_parts, stamped,
+  placed, placing_a_run, placing_in_parts, placing_keeps_tags, placing_plainly, stamped, tagged,
 }
 import ./maps { SourceMap }
 import ./positions { Origin, Position, columns_for, width }
@@ -48,6 +48,9 @@ pub fn Builder.add(edit self, fragment: Str, origin: Origin? = none) {
 
 // Appends a fragment, and then an untagged line break.
 pub fn Builder.add_line(edit self, fragment: Str = "", origin: Origin? = none) {
+  claim @cells()
+    == placed((old self).cells(), @indentation, stamped(fragment, origin)) + stamped("\n", none)
+
   @add(fragment, origin)
   @add("\n")
 }
@@ -67,6 +70,8 @@ pub fn Builder.add_copied(edit self, text: Str, start: Origin) {
 // Appends an untagged space, or a line break if the first line of `next` would then reach past
 // `line_width` columns. It appends nothing at the start of a line, and never appends `next` itself.
 pub fn Builder.space_or_break(edit self, next: Str, line_width: Size) {
+  claim tagged(@cells()) == tagged((old self).cells())
+
   if @is_at_line_start() { return }
   needed = 1 + width(next.cut('\n').0.trim_suffix("\r"))
   @add(if @end.column + needed <= line_width { " " } else { "\n" })
@@ -74,18 +79,54 @@ pub fn Builder.space_or_break(edit self, next: Str, line_width: Size) {
 
 // Appends a text that already has a map, and keeps its origins.
 pub fn Builder.append(edit self, output: Output) {
-  var rest: Str = output.text, position = Position { line: 0, column: 0 }
-  while not rest.is_empty() {
-    run = first_run(rest, position.column, output.map.segments.next_column(position))
-    @add(run, output.map.origin_at(position))
+  claim @cells() == placed((old self).cells(), @indentation, output.cells())
+  claim @indentation == old @indentation
+
+  spec page = @cells()
+  var done = 0, position = Position { line: 0, column: 0 }
+  while done < output.text.size {
+    invariant 0 <= done <= output.text.size and @indentation == old @indentation
+    invariant position == end_of(output.text.bytes[..done])
+    invariant @cells() == placed(page, @indentation, output.cells()[..done])
+
+    run = output.run_at(done, position)
+    @add_run(run, output.map.origin_at(position))
+    proof placing_in_parts(page, @indentation, output.cells(), done, done + run.size)
+    proof end_after_run(output.text, done, done + run.size)
     position = position.after(run)
-    rest = rest[run.size..]
+    done += run.size
   }
+}
+
+// Returns the text from this offset to the end of its segment or its line.
+fn Output.run_at(self, offset: Size, position: Position) -> Str {
+  proved require offset < @text.size and position == end_of(@text.bytes[..offset])
+  claim not result.is_empty() and is_run(result) and offset + result.size <= @text.size
+  claim result.bytes == @text.bytes[offset..offset + result.size]
+  claim stamped(result, @map.lookup(position)) == @cells()[offset..offset + result.size]
+
+  end_column = @map.segments.next_column(position)
+  run = if end_column is some(end) {
+    first_columns(@text[offset..], end - position.column)
+  } else {
+    first_line(@text[offset..])
+  }
+
+  prove every at in 0..run.size {
+    cell(run[at], @map.lookup(position)) == @cells()[offset + at]
+  } by {
+    end_on_same_line(@text, offset, offset + at)
+    prove run.bytes[..at] == @text.bytes[offset..offset + at]
+  }
+
+  run
 }
 
 // Indents each line that `body` starts, apart from empty ones. Calls can be nested. If `body`
 // fails, what it has added stays, and the indentation ends.
 pub fn Builder.indented<E>(edit self, indent: Indent, body: fn(edit Builder) fails E) fails E {
+  claim @indentation == old @indentation
+
   outer = @indentation
   @indentation = outer + indent
   body(edit self) catch problem {
@@ -110,14 +151,23 @@ pub fn Builder.finish(take self) -> Output {
 
 // Returns this output with all of its lines indented, apart from empty ones.
 pub fn Output.indented(self, indent: Indent) -> Output {
+  claim result.cells() == placed([], indent, @cells())
+  claim tagged(result.cells()) == tagged(@cells())
+
   var out = Builder()
   out.indented(indent, (edit body) => body.append(self))
+  proof placing_keeps_tags([], indent, @cells())
   out.finish()
 }
 
 // Returns this output between two fragments, which both map to `origin`.
 pub fn Output.wrapped(self, opening: Str, closing: Str, origin: Origin? = none) -> Output {
+  claim result.cells() == stamped(opening, origin) + @cells() + stamped(closing, origin)
+
   var out = Builder()
+  proof placing_plainly([], stamped(opening, origin))
+  proof placing_plainly(stamped(opening, origin), @cells())
+  proof placing_plainly(stamped(opening, origin) + @cells(), stamped(closing, origin))
   out.add(opening, origin)
   out.append(self)
   out.add(closing, origin)
@@ -171,13 +221,24 @@ fn first_line(text: Str) -> Str {
   if text.find('\n') is some(at) { text[..at + 1] } else { text }
 }
 
-// For a text that starts at column `start`, returns the characters of its first line that start
-// before column `end`.
-fn first_run(text: Str, start: Size, end: Size?) -> Str {
-  limit = end else return first_line(text)
-  var column = start
+// Returns the characters of the first line that start in its first `count` columns.
+fn first_columns(text: Str, count: Int) -> Str {
+  require count > 0
+  claim result.bytes.is_prefix_of(text) and is_run(result) and result.is_empty() == text.is_empty()
+  claim every at in 0..result.size {
+    columns_for(result[at]) == 0 or result.bytes[..at].sum(byte => columns_for(byte)) < count
+  }
+
+  var column = 0
   for at, byte in text.bytes {
-    if column >= limit and text.is_boundary(at) { return text[..at] }
+    invariant column == text.bytes[..at].sum(each => columns_for(each))
+    invariant every before in 0..at {
+      text[before] != '\n'
+        and (columns_for(text[before]) == 0
+          or text.bytes[..before].sum(each => columns_for(each)) < count)
+    }
+
+    if column >= count and text.is_boundary(at) { return text[..at] }
     if byte == '\n' { return text[..at + 1] }
     column += columns_for(byte)
   }

@@ -115,3 +115,9 @@ pub proof fn end_after_run(text: [u8], start: Int, end: Int) {
 
   end_on_same_line(text, start, end - 1)
 }
+
+pub proof fn placing_plainly(page: [Cell], cells: [Cell]) {
+  claim placed(page, "", cells) == page + cells
+
+  if cells.size > 0 { placing_plainly(page, cells[..cells.size - 1]) }
+}
