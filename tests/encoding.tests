@@ -1,6 +1,7 @@
 import json
-import sourcemap { Builder }
-import ./helpers { built, origin }
+import sourcemap { Builder, Origin, Position }
+import ./helpers { at, built, origin }
+import ./model { Step, columns_of, model_output, real_output }
 
 fn mappings(write: fn(edit Builder)) -> Text {
   json.parse(built(write).map.encode()).at("mappings").text()
@@ -38,4 +39,65 @@ test "a tag is closed on the next line, for readers that search back through lin
   })
 
   expect encoded == "AAAA;A;"
+}
+
+// A plain reader, written from the format's description. It shares nothing with the package's.
+
+const base64 = "ABCDEFGHIJKLMNOPQRSTUVWXYZabcdefghijklmnopqrstuvwxyz0123456789+/"
+
+fn plain_numbers(segment: Str) -> List<Int> {
+  var numbers = List<Int>(), value = 0, weight = 1
+  for letter in segment.bytes {
+    digit = base64.find(letter) else panic("not a base64 digit")
+    value += digit % 32 * weight
+    weight *= 32
+    if digit < 32 {
+      numbers.push(value / 2 * (1 - 2 * (value % 2)))
+      (value, weight) = (0, 1)
+    }
+  }
+
+  numbers
+}
+
+fn plain_read(encoded: Str) -> List<(Position, Origin?)> {
+  document = json.parse(encoded)
+  var found = List<(Position, Origin?)>(), totals = [0; 5]
+  for line, group in document.at("mappings").text().split_text(";") {
+    totals[0] = 0
+    if group.is_empty() { continue }
+    for segment in group.split(',') {
+      numbers = plain_numbers(segment)
+      for field, number in numbers { totals[field] += number }
+      var tag: Origin? = none
+      if numbers.size > 1 {
+        source = document.at("sources").item(totals[1]).text()
+        name: Text? = if numbers.size > 4 {
+          document.at("names").item(totals[4]).text()
+        } else {
+          none
+        }
+
+        tag = Origin { source, line: totals[2], column: totals[3], name }
+      }
+
+      found.push((at(line, totals[0]), tag))
+    }
+  }
+
+  found
+}
+
+test "another reader finds the model's origins, even if it searches earlier lines" (
+  steps: List<Step>,
+) {
+  segments = plain_read(real_output(steps).map.encode())
+  for (position, expected) in columns_of(model_output(steps)) {
+    started = segments.filter(
+      ((start, _)) => (start.line, start.column) <= (position.line, position.column)
+    )
+    on_line = started.filter(((start, _)) => start.line == position.line)
+    expect started.last()?.1 == expected
+    expect on_line.last()?.1 == expected
+  }
 }
