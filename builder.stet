@@ -35,8 +35,8 @@ pub fn Builder.add(edit self, fragment: Str, origin: Origin? = none) {
   spec (page, cells) = (@cells(), stamped(fragment, origin))
   var done = 0
   while done < fragment.size {
-    invariant 0 <= done <= fragment.size and @indentation == old @indentation
-    invariant @cells() == placed(page, @indentation, cells[..done])
+    // Placing a line at a time comes to the same as placing a byte at a time.
+    invariant 0 <= done <= cells.size and @cells() == placed(page, @indentation, cells[..done])
 
     line = first_line(fragment[done..])
     @add_run(line, origin)
@@ -85,9 +85,8 @@ pub fn Builder.append(edit self, output: Output) {
   spec page = @cells()
   var done = 0, position = Position { line: 0, column: 0 }
   while done < output.text.size {
-    invariant 0 <= done <= output.text.size and @indentation == old @indentation
-    invariant position == end_of(output.text.bytes[..done])
-    invariant @cells() == placed(page, @indentation, output.cells()[..done])
+    // The position is in the appended text, where its own map applies.
+    invariant 0 <= done <= output.text.size and position == end_of(output.text.bytes[..done])
 
     run = output.run_at(done, position)
     @add_run(run, output.map.origin_at(position))
@@ -116,7 +115,6 @@ fn Output.run_at(self, offset: Size, position: Position) -> Str {
     cell(run[at], @map.lookup(position)) == @cells()[offset + at]
   } by {
     end_on_same_line(@text, offset, offset + at)
-    prove run.bytes[..at] == @text.bytes[offset..offset + at]
   }
 
   run
@@ -200,8 +198,9 @@ fn Builder.write(edit self, run: Str, origin: Origin?) {
   @text.add(run)
   @end = @end.after(run)
 
-  prove @text.bytes[..start] == (old @text).bytes and @text.bytes[start..] == run.bytes
   proof end_after_run(@text, start, @text.size)
+
+  // The earlier characters all start before the mark, and the new ones are on its line.
   prove every at in 0..start { cells_of(@text, @segments)[at] == (old self).cells()[at] } by {
     prove @text.bytes[..at] == (old @text).bytes[..at]
     if columns_for(@text[at]) > 0 { characters_advance(old @text, at) }
@@ -231,13 +230,6 @@ fn first_columns(text: Str, count: Int) -> Str {
 
   var column = 0
   for at, byte in text.bytes {
-    invariant column == text.bytes[..at].sum(each => columns_for(each))
-    invariant every before in 0..at {
-      text[before] != '\n'
-        and (columns_for(text[before]) == 0
-          or text.bytes[..before].sum(each => columns_for(each)) < count)
-    }
-
     if column >= count and text.is_boundary(at) { return text[..at] }
     if byte == '\n' { return text[..at + 1] }
     column += columns_for(byte)

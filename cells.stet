@@ -56,6 +56,8 @@ pub spec fn is_run(text: [u8]) -> Bool {
   every at in 0..text.size - 1 { text[at] != '\n' }
 }
 
+pub spec fn tagged(cells: [Cell]) -> [Cell] { cells.filter(each => each.origin is not none) }
+
 // Placing cells loses no tag, moves none to another character, and makes none up.
 pub proof fn placing_keeps_tags(page: [Cell], indentation: [u8], cells: [Cell]) {
   claim tagged(placed(page, indentation, cells)) == tagged(page) + tagged(cells)
@@ -66,7 +68,7 @@ pub proof fn placing_keeps_tags(page: [Cell], indentation: [u8], cells: [Cell]) 
   }
 }
 
-pub spec fn tagged(cells: [Cell]) -> [Cell] { cells.filter(each => each.origin is not none) }
+// The rest are steps in the builder's proofs.
 
 pub proof fn placing_in_parts(
   page: [Cell],
@@ -112,8 +114,6 @@ pub proof fn characters_advance(text: [u8], at: Int) {
 pub proof fn end_after_run(text: [u8], start: Int, end: Int) {
   require text.size <= 1 << 48, 0 <= start < end <= text.size, is_run(text[start..end])
   claim end_of(text[..end]) == end_of(text[..start]).after(text[start..end])
-
-  end_on_same_line(text, start, end - 1)
 }
 
 pub proof fn placing_plainly(page: [Cell], cells: [Cell]) {

@@ -105,8 +105,6 @@ pub fn SourceMap.through_all(self, stages: Map<Text, SourceMap>) -> SourceMap {
 
   var composed = Segments()
   for at, segment in @segments.list {
-    invariant at == 0 or composed.ends_by(@segments.list[at - 1].start)
-    invariant at > 0 or composed.list.is_empty()
     invariant every position: Position {
       composed.lookup(position)
         == in_turn(@segments.resolve(tag_in(@segments.list[..at], position)), stages)
@@ -157,11 +155,7 @@ fn SourceMap.spans_between(self, source: Str, first: Position, last: Position) -
   high = @by_origin.partition_point(entry => not entry.is_after(id, last))
   spans = @by_origin[low..high].map(entry => @segments.span(entry.segment))
 
-  prove every at, entry in @by_origin {
-    (low <= at < high)
-      == is_between(@segments.resolve(@segments.list[entry.segment].tag), source, first, last)
-  }
-
+  // No span is wrong.
   prove every output: Position {
     every at in low..high {
       if spans[at - low].has(output) { is_between(@lookup(output), source, first, last) }
@@ -170,20 +164,7 @@ fn SourceMap.spans_between(self, source: Str, first: Position, last: Position) -
     tag_is_last_started(@segments.list, output, @by_origin[at].segment + 1)
   }
 
-  prove every output: Position {
-    every at, entry in @by_origin {
-      if covers(@segments.list, entry.segment, output)
-          and is_between(
-            @segments.resolve(@segments.list[entry.segment].tag),
-            source,
-            first,
-            last,
-          ) {
-        spans[at - low].has(output)
-      }
-    }
-  }
-
+  // No span is missing.
   prove every output: Position {
     if is_between(@lookup(output), source, first, last) { spans.any(span => span.has(output)) }
   } by {

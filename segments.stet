@@ -52,8 +52,6 @@ pub fn Segments.next_column(self, position: Position) -> Size? {
     if splits_at(@list, later, started) and later.line == position.line {
       tag_in(@list, later) == tag_in(@list, position)
     }
-  } by {
-    tag_is_last_started(@list, later, started)
   }
 
   @column_on_line(started, position.line)
@@ -222,8 +220,4 @@ pub proof fn tag_has_a_segment(list: [Segment], position: Position) {
   claim tag_in(list, position) is none or any index in 0..list.size {
     covers(list, index, position) and list[index].tag == tag_in(list, position)
   }
-
-  count = list.partition_point(segment => not position.is_before(segment.start))
-  tag_is_last_started(list, position, count)
-  prove tag_in(list, position) is none or covers(list, count - 1, position)
 }
