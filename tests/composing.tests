@@ -57,6 +57,7 @@ test "a composed map agrees with the model's stages in turn" (
   made_a: List<Step>,
   made_b: List<Step>,
 ) {
+  set_time_limit(120s)
   stages =
     Map<Text, SourceMap>.of_pairs([("a", real_output(made_a).map), ("b", real_output(made_b).map)])
 

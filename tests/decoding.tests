@@ -1,4 +1,4 @@
-import sourcemap { Output, SourceMap }
+import sourcemap { DecodeError, Output, SourceMap }
 import ./helpers { at, origin, picture }
 import ./model { Step, columns_of, model_output, real_output }
 
@@ -74,4 +74,25 @@ test "a malformed segment is refused" {
 test "a negative position, or a source or a name that isn't listed, is refused" {
   bad = each("D", "ADAA", "AEAA", "AADA", "AAAD", "AAAAC", "AAAAD")
   expect decoded("AAAA,{bad}") fails :segment_out_of_range(5)
+}
+
+test "a refusal says what's wrong" {
+  expect "{DecodeError.not_a_map("it has no mappings")}"
+    == "this isn't a source map: it has no mappings"
+  expect "{DecodeError.unsupported_version(2)}" == "the source map has version 2, and not 3"
+  expect "{DecodeError.has_sections}".contains("index map")
+  expect "{DecodeError.malformed_segment(6)}".contains("byte 6 of the mappings is malformed")
+  expect "{DecodeError.segment_out_of_range(5)}".contains("byte 5 of the mappings has a position")
+}
+
+test "any mappings are either refused or survive another round trip" (picks: List<u8>) {
+  alphabet = "AAAACCDEg/,,;"
+  map = decoded(
+    picks.map(pick => "{Char(alphabet[Int(pick) % alphabet.size])}").join("")
+  ) catch problem {
+    expect problem is :malformed_segment(_) | :segment_out_of_range(_)
+    return
+  }
+
+  expect SourceMap.decode(map.encode()).encode() == map.encode()
 }
