@@ -12,3 +12,13 @@
 4. The two directions agree: looking up a source position finds all the output that maps back to it, and nothing else.
 5. An encoded map gives the same answers as the map that it came from, whoever reads it.
 6. The text is my fragments, in order, with nothing added but the indentation and the breaks that I asked for.
+
+## Other rules
+- A line break belongs to the fragment that it's in, and so does any column past it. Nothing maps past the end of a built text, and an empty fragment tags nothing.
+- A line that starts with a CR counts as empty, and isn't indented.
+- Neighbors on a line that have the same origin are one span.
+- `add_copied` gives its origin's name to the first line only.
+- `space_or_break` breaks with an LF, and counts a tab as one column.
+- A composed origin has the earlier stage's name, even if that stage gave none. If that stage maps the place to nothing, so does the composed map.
+- Sources are compared by their exact spelling. Chaining through a source that the map doesn't have changes nothing, since a stage may use none of an input.
+- In a decoded map, a segment reaches to the next one or the end of its line, and of two that start together the later wins. `sourceRoot` is put in front of each source, and a null source has an empty name.
