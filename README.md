@@ -56,7 +56,7 @@ fn main() {
 Lookups are binary searches. With a million tagged fragments, building, indenting, composing and decoding each take under a second. `append` and an Output's methods copy, so for deep nesting, pass one Builder down.
 
 ## What's proved
-- Each character given to `add` or `add_line` maps to its fragment's origin, or to nothing if it has none. Adding more, and finishing, changes no earlier character's origin.
+- Each character given to `add` or `add_line` maps to its fragment's origin, or to nothing if it has none. Those two, `append` and `finish` change no earlier character's origin.
 - `append`, and an Output's `indented` and `wrapped`, keep every character's origin.
 - Those calls write their text in order, with only the indentation added, and that maps to nothing.
 - At every position, a composed map gives the same answer as its stages in turn.
