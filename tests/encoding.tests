@@ -1,5 +1,5 @@
 import json
-import sourcemap { Builder, Origin, Position }
+import sourcemap { Builder, Origin, Position, SourceMap }
 import ./helpers { at, built, origin }
 import ./model { Step, columns_of, model_output, real_output }
 
@@ -100,4 +100,80 @@ test "another reader finds the model's origins, even if it searches earlier line
     expect started.last()?.1 == expected
     expect on_line.last()?.1 == expected
   }
+}
+
+// Gives each origin one column, and expects both readers to find it there.
+fn expect_to_survive(origins: [Origin?], file: Str? = none) {
+  map = built((edit out) => for tag in origins { out.add("x", tag) }).map
+  encoded = map.encode(file)
+  (segments, decoded) = (plain_read(encoded), SourceMap.decode(encoded))
+  for column, expected in origins {
+    expect segments.last_where(((start, _)) => start.column <= column)?.1 == expected
+    expect decoded.origin_at(at(0, column)) == expected
+    if expected is some(known) {
+      expect decoded.spans_from_line(known.source, known.line)
+        == map.spans_from_line(known.source, known.line)
+    }
+  }
+}
+
+// Texts that a writer or a reader might drop, tidy, merge or escape wrongly.
+const odd_texts: List<Text> = [
+  "",
+  "a",
+  "A",
+  " a ",
+  "a/b",
+  `a\b`,
+  `C:\a\`,
+  "./a",
+  "b/../a",
+  "/a",
+  "a/",
+  "a//b",
+  "file:///a",
+  "a%20b",
+  "a b",
+  "a?b#c",
+  `"`,
+  "a,b;c",
+  "\n",
+  "\t",
+  "\u{0}",
+  "\u{7f}",
+  "\u{e9}",
+  "e\u{301}",
+  "\u{2028}",
+  "\u{feff}",
+  "\u{fffd}",
+  "😀",
+  "null",
+  "0",
+  "__proto__",
+  "</script>",
+]
+
+test "odd sources and names are encoded exactly as they're spelled" {
+  var origins = List<Origin?>()
+  for source in odd_texts {
+    for name in odd_texts { origins.push(origin(source, 0, 0, name)) }
+    origins.push(origin(source))
+  }
+
+  expect_to_survive(origins)
+}
+
+test "any origins survive encoding, under any file name" (origins: List<Origin?>, file: Text?) {
+  expect_to_survive(origins, file)
+}
+
+test "numbers on both sides of each power of two survive encoding" {
+  var origins = List<Origin?>()
+  for power in 0..56 {
+    for number in (1 << power) - 1..=(1 << power) + 1 {
+      origins.extend([origin("a", number, 0), origin("a", 0, number)])
+    }
+  }
+
+  expect_to_survive(origins)
 }
