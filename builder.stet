@@ -2,7 +2,8 @@
 
 import ./cells {
   Cell, cell, cells_of, characters_advance, end_after_run, end_of, end_on_same_line, is_run, margin,
-  placed, placing_a_run, placing_in_parts, placing_keeps_tags, placing_plainly, stamped, tagged,
+  placed, placing_a_run, placing_in_parts, placing_keeps_tags, placing_plainly, separator, stamped,
+  tagged,
 }
 import ./maps { SourceMap }
 import ./positions { Origin, Position, columns_for, width }
@@ -70,6 +71,7 @@ pub fn Builder.add_copied(edit self, text: Str, start: Origin) {
 // Appends an untagged space, or a line break if the first line of `next` would then reach past
 // `line_width` columns. It appends nothing at the start of a line, and never appends `next` itself.
 pub fn Builder.space_or_break(edit self, next: Str, line_width: Size) {
+  claim @cells() == (old self).cells() + stamped(separator(old @text, next, line_width), none)
   claim tagged(@cells()) == tagged((old self).cells())
 
   if @is_at_line_start() { return }

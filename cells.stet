@@ -51,6 +51,17 @@ pub spec fn margin(page: [Cell], indentation: [u8], next: u8) -> [Cell] {
   if starts_line and next != '\n' and next != '\r' { stamped(indentation, none) } else { [] }
 }
 
+// What goes between a text and the fragment that will follow it.
+pub spec fn separator(text: [u8], next: [u8], line_width: Int) -> [u8] {
+  require text.size <= 1 << 48
+
+  if text.size == 0 or text[text.size - 1] == '\n' { return [] }
+  line = next[..next.find_where(byte => byte == '\n') else next.size]
+  shown = if line.last() == '\r' { line[..line.size - 1] } else { line }
+  reach = end_of(text).column + 1 + shown.sum(byte => columns_for(byte))
+  if reach <= line_width { [' '] } else { ['\n'] }
+}
+
 // Whether only the last byte may be a line break.
 pub spec fn is_run(text: [u8]) -> Bool {
   every at in 0..text.size - 1 { text[at] != '\n' }
