@@ -1,9 +1,9 @@
 // Joins fragments into a text and its map.
 
 import ./cells {
-  Cell, cell, cells_of, characters_advance, end_after_run, end_of, end_on_same_line, is_run, margin,
-  placed, placing_a_run, placing_in_parts, placing_keeps_tags, placing_plainly, separator, stamped,
-  tagged,
+  Cell, cell, cells_of, characters_advance, copied, copying_a_run, end_after_run, end_of,
+  end_on_same_line, is_run, margin, placed, placing_a_run, placing_in_parts, placing_keeps_tags,
+  placing_plainly, separator, stamped, tagged,
 }
 import ./maps { SourceMap }
 import ./positions { Origin, Position, columns_for, width }
@@ -59,12 +59,26 @@ pub fn Builder.add_line(edit self, fragment: Str = "", origin: Origin? = none) {
 // Appends text that was copied unchanged from `start` in a source. Its first line maps to `start`,
 // and each later one to the beginning of its own line there.
 pub fn Builder.add_copied(edit self, text: Str, start: Origin) {
-  for index, line in text.split_inclusive('\n') {
+  claim @cells() == placed((old self).cells(), @indentation, copied(text, start))
+  claim @indentation == old @indentation
+
+  spec (page, cells) = (@cells(), copied(text, start))
+  var done = 0, index = 0
+  while done < text.size {
+    invariant 0 <= done <= cells.size and @cells() == placed(page, @indentation, cells[..done])
+    invariant done == text.size or index == text.bytes[..done].count(byte => byte == '\n')
+
+    line = first_line(text[done..])
     if index == 0 {
-      @add(line, start)
+      @add_run(line, start)
     } else {
-      @add(line, Origin { source: start.source, line: start.line + index, column: 0 })
+      @add_run(line, Origin { source: start.source, line: start.line + index, column: 0 })
     }
+
+    proof copying_a_run(text, start, done, done + line.size)
+    proof placing_in_parts(page, @indentation, cells, done, done + line.size)
+    done += line.size
+    index += 1
   }
 }
 
@@ -218,6 +232,7 @@ fn Builder.write(edit self, run: Str, origin: Origin?) {
 // The line includes its line break, if it has one.
 fn first_line(text: Str) -> Str {
   claim result.bytes.is_prefix_of(text) and is_run(result) and result.is_empty() == text.is_empty()
+  claim result.size == text.size or result.bytes.last() == '\n'
 
   if text.find('\n') is some(at) { text[..at + 1] } else { text }
 }

@@ -15,6 +15,23 @@ pub spec fn stamped(fragment: [u8], origin: Origin?) -> [Cell] {
   fragment.map(byte => cell(byte, origin))
 }
 
+// Text that was copied from `start`. Each byte belongs to the line that it was on there.
+pub spec fn copied(text: [u8], start: Origin) -> [Cell] {
+  claim result.size == text.size
+  claim every at in 0..text.size {
+    result[at] == cell(text[at], lines_below(start, text[..at].count(byte => byte == '\n')))
+  }
+
+  last = text.last() else return []
+  before = text[..text.size - 1]
+  copied(before, start) + [cell(last, lines_below(start, before.count(byte => byte == '\n')))]
+}
+
+pub spec fn lines_below(start: Origin, count: Int) -> Origin? {
+  if count == 0 { return start }
+  Origin { source: start.source, line: try Size.of(start.line + count), column: 0 }
+}
+
 // A text, with what the map says at the position of each character.
 pub spec fn cells_of(text: [u8], segments: Segments) -> [Cell] {
   require text.size <= 1 << 48
@@ -101,6 +118,16 @@ pub proof fn placing_a_run(page: [Cell], indentation: [u8], run: [Cell]) {
   claim placed(page, indentation, run) == page + margin(page, indentation, run[0].byte) + run
 
   if run.size > 1 { placing_a_run(page, indentation, run[..run.size - 1]) }
+}
+
+pub proof fn copying_a_run(text: [u8], origin: Origin, start: Int, end: Int) {
+  require 0 <= start < end <= text.size, is_run(text[start..end])
+
+  spec index = text[..start].count(byte => byte == '\n')
+  claim copied(text, origin)[start..end] == stamped(text[start..end], lines_below(origin, index))
+  claim text[..end].count(byte => byte == '\n') == index + Int(text[end - 1] == '\n')
+
+  prove every at in start..end { text[..at].count(byte => byte == '\n') == index }
 }
 
 pub proof fn end_on_same_line(text: [u8], start: Int, end: Int) {
