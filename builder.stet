@@ -14,8 +14,18 @@ pub data Output { text: Text, map: SourceMap }
 // What one level of indentation adds to a line, such as spaces, a tab or "// ".
 pub type Indent = Text where not it.has('\n')
 
-pub type Builder { text: Text, end: Position, segments: Segments, indentation: Indent }
+pub type Builder {
+  text: Text,
+  end: Position,
+  segments: Segments,
+  internal readonly indentation: Indent,
+}
   claim @end == end_of(@text) and @segments.ends_by(@end)
+  claim every pub method { @indentation == old @indentation }
+
+  // What's been written keeps its text and its origins. A body can put another builder in this
+  // one's place, so `indented` has its own law, in proved.stet.
+  claim every pub method except [indented] { (old self).cells().is_prefix_of(@cells()) }
 
 // The claims describe a builder or an output as its bytes, each with the origin that a lookup
 // gives.
@@ -31,7 +41,6 @@ pub fn Builder.new() -> Builder {
 // Appends a fragment, which may have several lines. All of it maps to `origin`.
 pub fn Builder.add(edit self, fragment: Str, origin: Origin? = none) {
   claim @cells() == placed((old self).cells(), @indentation, stamped(fragment, origin))
-  claim @indentation == old @indentation
 
   spec (page, cells) = (@cells(), stamped(fragment, origin))
   var done = 0
@@ -60,7 +69,6 @@ pub fn Builder.add_line(edit self, fragment: Str = "", origin: Origin? = none) {
 // and each later one to the beginning of its own line there.
 pub fn Builder.add_copied(edit self, text: Str, start: Origin) {
   claim @cells() == placed((old self).cells(), @indentation, copied(text, start))
-  claim @indentation == old @indentation
 
   spec (page, cells) = (@cells(), copied(text, start))
   var done = 0, index = 0
@@ -96,7 +104,6 @@ pub fn Builder.space_or_break(edit self, next: Str, line_width: Size) {
 // Appends a text that already has a map, and keeps its origins.
 pub fn Builder.append(edit self, output: Output) {
   claim @cells() == placed((old self).cells(), @indentation, output.cells())
-  claim @indentation == old @indentation
 
   spec page = @cells()
   var done = 0, position = Position { line: 0, column: 0 }
@@ -139,8 +146,6 @@ fn Output.run_at(self, offset: Size, position: Position) -> Str {
 // Indents each line that `body` starts, apart from empty ones. Calls can be nested. If `body`
 // fails, what it has added stays, and the indentation ends.
 pub fn Builder.indented<E>(edit self, indent: Indent, body: fn(edit Builder) fails E) fails E {
-  claim @indentation == old @indentation
-
   outer = @indentation
   @indentation = outer + indent
   body(edit self) catch problem {

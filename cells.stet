@@ -58,6 +58,8 @@ pub spec fn end_of(text: [u8]) -> Position {
 
 // The page with these cells added, and with untagged indentation before each line that isn't empty.
 pub spec fn placed(page: [Cell], indentation: [u8], cells: [Cell]) -> [Cell] {
+  claim page.is_prefix_of(result)
+
   last = cells.last() else return page
   before = placed(page, indentation, cells[..cells.size - 1])
   before + margin(before, indentation, last.byte) + [last]

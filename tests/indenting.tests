@@ -45,3 +45,13 @@ test "a failure passes through, and ends the indentation" {
   out.add("next")
   expect out.finish().text == "  partial\nnext"
 }
+
+test "a failure in a nested body goes back to the indentation around it" {
+  output = built((edit out) => out.indented("> ", (edit body) => {
+    expect body.indented("  ", give_up) fails Unsupported {}
+    body.add("next", origin("a"))
+  }))
+
+  expect output.text == ">   partial\n> next"
+  expect picture(output) == ["...........", "..aaaa"]
+}
