@@ -158,6 +158,9 @@ pub fn Builder.indented<E>(edit self, indent: Indent, body: fn(edit Builder) fai
 
 pub fn Builder.finish(take self) -> Output {
   claim result.cells() == (old self).cells()
+  claim every position: Position {
+    if not position.is_before(end_of(result.text)) { result.map.lookup(position) is none }
+  }
 
   // Text that someone appends later, such as a link to the map, mustn't inherit the last origin.
   @segments.mark(@end, none)

@@ -10,6 +10,7 @@ data Entry { source: Size, position: Position, segment: Size }
 
 pub type SourceMap { internal readonly segments: Segments, by_origin: List<Entry> }
   claim @by_origin.sorted((a, b) => a.is_before(b.source, b.position))
+  claim ties_are_in_output_order(@by_origin)
   claim every entry in @by_origin { describes(entry, @segments) }
   claim every index, segment in @segments.list {
     segment.tag is none or any entry in @by_origin { entry.segment == index }
@@ -20,6 +21,16 @@ spec fn describes(entry: Entry, segments: Segments) -> Bool {
     and segments.list[entry.segment].tag is some(tag)
     and tag.source == entry.source
     and entry.position == Position { line: tag.line, column: tag.column }
+}
+
+spec fn ties_are_in_output_order(entries: [Entry]) -> Bool {
+  every j in 0..entries.size {
+    every i in 0..j {
+      if entries[i].source == entries[j].source and entries[i].position == entries[j].position {
+        entries[i].segment < entries[j].segment
+      }
+    }
+  }
 }
 
 internal fn SourceMap.of(take segments: Segments) -> SourceMap {
@@ -61,6 +72,10 @@ pub fn SourceMap.spans_from(self, source: Str, position: Position) -> List<Span>
         and origin.column == position.column)
   }
 
+  claim every j in 0..result.size {
+    every i in 0..j { result[i].start.is_before(result[j].start) }
+  }
+
   @spans_between(source, position, position)
 }
 
@@ -70,6 +85,8 @@ pub fn SourceMap.spans_from_line(self, source: Str, line: Size) -> List<Span> {
     result.any(span => span.has(output))
       == (@lookup(output) is some(origin) and origin.source == source and origin.line == line)
   }
+
+  claim @are_in_order(result)
 
   @spans_between(source, Position { line, column: 0 }, Position { line, column: Size.largest() })
 }
@@ -150,6 +167,8 @@ fn SourceMap.spans_between(self, source: Str, first: Position, last: Position) -
     result.any(span => span.has(output)) == is_between(@lookup(output), source, first, last)
   }
 
+  claim @are_in_order(result)
+
   id = @segments.sources.position(source) else return []
   low = @by_origin.partition_point(entry => entry.is_before(id, first))
   high = @by_origin.partition_point(entry => not entry.is_after(id, last))
@@ -171,7 +190,26 @@ fn SourceMap.spans_between(self, source: Str, first: Position, last: Position) -
     tag_has_a_segment(@segments.list, output)
   }
 
+  prove every at in low..high {
+    @lookup(spans[at - low].start) is some(origin) and origin.position() == @by_origin[at].position
+  } by {
+    tag_is_last_started(@segments.list, spans[at - low].start, @by_origin[at].segment + 1)
+  }
+
   spans
+}
+
+// Whether the spans go by their places in the source, and those from one place by the output's
+// order.
+pub spec fn SourceMap.are_in_order(self, spans: [Span]) -> Bool {
+  every j in 0..spans.size {
+    every i in 0..j {
+      @lookup(spans[i].start) is some(a)
+        and @lookup(spans[j].start) is some(b)
+        and (a.line, a.column, spans[i].start.line, spans[i].start.column)
+          < (b.line, b.column, spans[j].start.line, spans[j].start.column)
+    }
+  }
 }
 
 spec fn is_between(answer: Origin?, source: Str, first: Position, last: Position) -> Bool {
