@@ -1,8 +1,13 @@
 // Reads a Source Map version 3 (ECMA-426), such as one that another tool wrote.
 
+part proofs/decoding
+
 import json { Json }
 import ./positions { Position }
-import ./segments { Segment, Segments, Tag }
+import ./segments { Segment, Segments, Tag, tag_in }
+import ./standard {
+  Fields, covering, rooted, Reading, after_fields, after_lines, after_segment, segments_in,
+}
 import ./vlq
 
 // An offset is where the bad segment starts, in bytes from the beginning of "mappings".
@@ -25,7 +30,7 @@ DecodeError is Shown {
   }
 }
 
-data Document {
+pub data Document {
   version: Int,
   source_root: Text? = none,
   sources: List<Text?> = [],
@@ -34,11 +39,37 @@ data Document {
   sections: json.RawJson? = none,
 }
 
-Document is Json { casing = :camel }
+pub Document is Json { casing = :camel }
+
+// A source that's null has an empty name.
+pub spec fn Document.fields(self) -> Fields {
+  Fields {
+    root: @source_root else "",
+    sources: @sources.map(source => source else ""),
+    names: @names,
+    mappings: (@mappings else "").bytes,
+  }
+}
+
+pub spec fn Document.is_valid(self) -> Bool {
+  @version == 3 and @mappings is not none and @fields().segments() is not none
+}
 
 pub fn from_json(encoded: Str) -> Segments fails DecodeError {
-  document = json.decode<Document>(encoded) catch problem {
+  claim succeeds == (json.decode<Document>(encoded) returns document and document.is_valid())
+  claim if succeeds and json.decode<Document>(encoded) returns document {
+    every position: Position { document.fields().gives(position, result.lookup(position)) }
+  }
+
+  from_document(json.decode<Document>(encoded) catch problem {
     fail DecodeError.not_a_map("{problem}")
+  })
+}
+
+fn from_document(document: Document) -> Segments {
+  claim succeeds == document.is_valid()
+  claim if succeeds {
+    every position: Position { document.fields().gives(position, result.lookup(position)) }
   }
 
   if document.version != 3 { fail DecodeError.unsupported_version(document.version) }
@@ -47,40 +78,79 @@ pub fn from_json(encoded: Str) -> Segments fails DecodeError {
     fail DecodeError.not_a_map("it has no mappings")
   }
 
-  var segments = Segments()
+  var segments = Segments(), sources = List<Size>(), names = List<Size>()
   root = document.source_root else ""
-  sources = document.sources.map(source => segments.add_source(under(root, source else "")))
-  names = document.names.map(name => segments.add_name(name))
+  for source in document.sources {
+    sources.push(segments.add_source(under(root, source else "")))
+  }
+
+  for name in document.names { names.push(segments.add_name(name)) }
+  prove translates(document.fields(), sources, names, segments)
 
   // The format lets a line's segments come in any order. The sort is stable, so of two that start
   // together, the later one wins.
-  var list = read_mappings(mappings, sources, names)
+  var list = read_mappings(mappings, sources.size, names.size)
+  spec written = list
   list.sort_with((a, b) => a.start.is_before(b.start))
-  for segment in list { segments.mark_tag(segment.start, segment.tag) }
+  for at, segment in list {
+    invariant translates(document.fields(), sources, names, segments)
+    invariant every position: Position {
+      document.fields().names_origin(covering(list[..at], position)?.tag, segments.lookup(position))
+    }
+
+    segments.mark_tag(segment.start, segment.tag.map(tag => renumbered(tag, sources, names)))
+  }
+
+  prove every position: Position { covering(list, position) == covering(written, position) } by {
+    sorting_keeps_covering(list, written, position)
+  }
+
   segments
 }
 
+// `sources` and `names` translate the document's indexes into the table's.
+fn renumbered(tag: Tag, sources: [Size], names: [Size]) -> Tag {
+  Tag { ..tag, source: sources[tag.source], name: tag.name.map(index => names[index]) }
+}
+
 fn under(root: Str, source: Str) -> Text {
+  claim result.bytes == rooted(root, source)
+
   if root.is_empty() or root.ends_with("/") { root + source } else { "{root}/{source}" }
 }
 
 // A segment's numbers are differences, which are added to these, in this order.
 type Totals { output_column: Size, source: Size, line: Size, column: Size, name: Size }
 
-// `sources` and `names` translate the document's indexes into the table's.
-fn read_mappings(mappings: Str, sources: [Size], names: [Size]) -> List<Segment> {
+fn read_mappings(mappings: Str, source_count: Size, name_count: Size) -> List<Segment> {
+  claim succeeds == (segments_in(mappings, source_count, name_count) is not none)
+  claim if succeeds { segments_in(mappings, source_count, name_count) == result }
+
+  spec lines = mappings.bytes.parts(';')
   var list = List<Segment>(), offset = 0, line = 0
   var totals = Totals { output_column: 0, source: 0, line: 0, column: 0, name: 0 }
   var deltas = List<vlq.Delta>()
   for group in mappings.split(';') {
+    invariant 0 <= line <= lines.size and _rest.remaining() == lines[line..]
+    invariant after_lines(lines[..line], source_count, name_count) == totals.reading(list)
+
     totals.output_column = 0
+    spec (start, fields) = (totals.reading(list), group.bytes.parts(','))
+    spec var done = 0
     for field in group.split(',') {
+      invariant 0 <= done <= fields.size and _rest.remaining() == fields[done..]
+      invariant after_fields(start, line, fields[..done], source_count, name_count)
+        == totals.reading(list)
+
+      spec done += 1
+      proof bad_field_spoils_line(start, line, fields, done, source_count, name_count)
+      proof bad_line_spoils_map(lines, line + 1, source_count, name_count)
       if not field.is_empty() {
         if not vlq.read_all(field, edit deltas) or deltas.size is not 1 | 4 | 5 {
           fail DecodeError.malformed_segment(offset)
         }
 
-        segment = totals.next_segment(line, deltas, sources, names)
+        segment = totals.next_segment(line, deltas, source_count, name_count)
         list.push(segment else fail DecodeError.segment_out_of_range(offset))
       }
 
@@ -98,8 +168,8 @@ fn Totals.next_segment(
   edit self,
   line: Size,
   deltas: [vlq.Delta],
-  sources: [Size],
-  names: [Size],
+  source_count: Size,
+  name_count: Size,
 ) -> Segment? {
   require deltas.size is 1 | 4 | 5
 
@@ -110,10 +180,12 @@ fn Totals.next_segment(
   @source = try Size.of(@source + deltas[1])
   @line = try Size.of(@line + deltas[2])
   @column = try Size.of(@column + deltas[3])
-  var tag = Tag { source: try sources.get(@source), line: @line, column: @column, name: none }
+  if @source >= source_count { return none }
+  var tag = Tag { source: @source, line: @line, column: @column, name: none }
   if deltas.size == 5 {
     @name = try Size.of(@name + deltas[4])
-    tag.name = try names.get(@name)
+    if @name >= name_count { return none }
+    tag.name = @name
   }
 
   Segment { start, tag }

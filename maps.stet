@@ -1,5 +1,6 @@
 // A finished map, and its lookups.
 
+import json
 import ./decoding
 import ./encoding
 import ./positions { Origin, Position, Span }
@@ -157,6 +158,12 @@ pub fn SourceMap.encode(self, file: Str? = none) -> Text { encoding.to_json(@seg
 
 // Reads Source Map version 3 JSON. It keeps the positions, sources and names, and no other field.
 pub fn SourceMap.decode(encoded: Str) -> SourceMap fails decoding.DecodeError {
+  claim succeeds
+    == (json.decode<decoding.Document>(encoded) returns document and document.is_valid())
+  claim if succeeds and json.decode<decoding.Document>(encoded) returns document {
+    every position: Position { document.fields().gives(position, result.lookup(position)) }
+  }
+
   SourceMap.of(decoding.from_json(encoded))
 }
 
