@@ -2,6 +2,9 @@
 
 part proofs/decoding
 
+// The input comes from outside.
+must only panic explicitly
+
 import json { Json }
 import ./positions { Position }
 import ./segments { Segment, Segments, Tag, tag_in }
@@ -110,6 +113,8 @@ fn from_document(document: Document) -> Segments {
 
 // `sources` and `names` translate the document's indexes into the table's.
 fn renumbered(tag: Tag, sources: [Size], names: [Size]) -> Tag {
+  proved require is_within(tag, sources.size, names.size)
+
   Tag { ..tag, source: sources[tag.source], name: tag.name.map(index => names[index]) }
 }
 
@@ -125,20 +130,27 @@ type Totals { output_column: Size, source: Size, line: Size, column: Size, name:
 fn read_mappings(mappings: Str, source_count: Size, name_count: Size) -> List<Segment> {
   claim succeeds == (segments_in(mappings, source_count, name_count) is not none)
   claim if succeeds { segments_in(mappings, source_count, name_count) == result }
+  claim if succeeds {
+    every segment in result { is_within(segment.tag, source_count, name_count) }
+  }
 
   spec lines = mappings.bytes.parts(';')
+  proof parts_add_up(mappings, ';')
   var list = List<Segment>(), offset = 0, line = 0
   var totals = Totals { output_column: 0, source: 0, line: 0, column: 0, name: 0 }
   var deltas = List<vlq.Delta>()
   for group in mappings.split(';') {
     invariant 0 <= line <= lines.size and _rest.remaining() == lines[line..]
+    invariant offset == length_of(lines[..line])
     invariant after_lines(lines[..line], source_count, name_count) == totals.reading(list)
 
     totals.output_column = 0
     spec (start, fields) = (totals.reading(list), group.bytes.parts(','))
     spec var done = 0
+    proof parts_add_up(group, ',')
     for field in group.split(',') {
       invariant 0 <= done <= fields.size and _rest.remaining() == fields[done..]
+      invariant offset == length_of(lines[..line]) + length_of(fields[..done])
       invariant after_fields(start, line, fields[..done], source_count, name_count)
         == totals.reading(list)
 

@@ -3,6 +3,8 @@
 
 part proofs/vlq
 
+must only panic explicitly
+
 import ./standard { base64_digit, digits_in, numbers_in }
 
 const digits = "ABCDEFGHIJKLMNOPQRSTUVWXYZabcdefghijklmnopqrstuvwxyz0123456789+/"
