@@ -1,10 +1,18 @@
 // Writes a map as Source Map version 3 (ECMA-426).
 
+part proofs/encoding
+
+must only panic explicitly
+
 import json { Json }
-import ./segments { Segment, Segments, Tag }
+import ./positions { Position }
+import ./segments { Segment, Segments, Tag, is_ascending, tag_in }
+import ./standard {
+  Fields, Reading, after_fields, after_lines, after_segment, covering, numbers_in, segments_in,
+}
 import ./vlq
 
-data Document is Json {
+pub data Document is Json {
   version: Int,
   file: Text?,
   sources: List<Text>,
@@ -12,43 +20,88 @@ data Document is Json {
   mappings: Text,
 }
 
+pub spec fn Document.fields(self) -> Fields {
+  Fields { root: "", sources: @sources, names: @names, mappings: @mappings.bytes }
+}
+
 pub fn to_json(segments: Segments, file: Str?) -> Text {
+  claim any document: Document {
+    json.spells(result, document)
+      and document.version == 3
+      and document.file == file
+      and every position: Position { document.fields().gives(position, segments.lookup(position)) }
+  }
+
+  prove every position: Position {
+    covering(segments.list, position)?.tag == tag_in(segments.list, position)
+  } by {
+    covering_in_order(segments.list, position)
+  }
+
   json.encode(Document {
     version: 3,
     file,
     sources: segments.sources.keys(),
     names: segments.names.keys(),
-    mappings: mappings(segments.list),
+    mappings: mappings(segments),
   })
 }
 
 // Each number is written as its difference from the last one of its kind.
-fn mappings(list: [Segment]) -> Text {
+fn mappings(segments: Segments) -> Text {
+  spec source_count = segments.sources.size
+  spec name_count = segments.names.size
+  claim segments_in(result, source_count, name_count) == segments.list
+
+  list = segments.list
   var out = "", line = 0, column = 0, name = 0
   var previous = Tag { source: 0, line: 0, column: 0, name: none }
   for index, segment in list {
+    invariant out.bytes.parts(';').size == line + 1
+    invariant if index == 0 { out == "" and line == 0 } else { line == list[index - 1].start.line }
+    invariant 0 <= column <= Size.largest() and 0 <= name <= Size.largest()
+    invariant reading_of(out, source_count, name_count) == Reading {
+      list: list[..index],
+      output_column: column,
+      source: previous.source,
+      line: previous.line,
+      column: previous.column,
+      name,
+    }
+
+    spec before = out
     if segment.start.line > line {
+      proof adding_lines(out, segment.start.line - line, source_count, name_count)
       out.add(";".repeat(segment.start.line - line))
+      prove out.bytes == before.bytes + repeated_byte(';', segment.start.line - line)
       (line, column) = (segment.start.line, 0)
     } else if index > 0 {
+      proof adding_a_comma(out, source_count, name_count)
       out.push(',')
     }
 
+    spec (opened, numbers) = (out, differences(segment, column, previous, name))
     vlq.write(edit out, segment.start.column - column)
     column = segment.start.column
 
-    tag = segment.tag else continue
-    vlq.write(edit out, tag.source - previous.source)
-    vlq.write(edit out, tag.line - previous.line)
-    vlq.write(edit out, tag.column - previous.column)
-    previous = tag
+    if segment.tag is some(tag) {
+      vlq.write(edit out, tag.source - previous.source)
+      vlq.write(edit out, tag.line - previous.line)
+      vlq.write(edit out, tag.column - previous.column)
+      previous = tag
 
-    next_name = tag.name else continue
-    vlq.write(edit out, next_name - name)
-    name = next_name
+      if tag.name is some(next_name) {
+        vlq.write(edit out, next_name - name)
+        name = next_name
+      }
+    }
+
+    prove out.bytes == opened.bytes + spelled(numbers) by { unfold spelled(numbers) 6 }
+    proof adding_a_segment(opened, numbers, source_count, name_count)
   }
 
   // Some readers only recognize an untagged segment by the separator that follows it.
+  proof adding_lines(out, 1, source_count, name_count)
   if not list.is_empty() { out.push(';') }
   out
 }

@@ -154,7 +154,17 @@ pub spec fn in_turn(answer: Origin?, stages: Map<Text, SourceMap>) -> Origin? {
 }
 
 // Returns the map as Source Map version 3 JSON. `file` is the name of the output that it describes.
-pub fn SourceMap.encode(self, file: Str? = none) -> Text { encoding.to_json(@segments, file) }
+pub fn SourceMap.encode(self, file: Str? = none) -> Text {
+  // A reader that follows the standard finds the same answer as this map, at every position.
+  claim any document: encoding.Document {
+    json.spells(result, document)
+      and document.version == 3
+      and document.file == file
+      and every position: Position { document.fields().gives(position, @lookup(position)) }
+  }
+
+  encoding.to_json(@segments, file)
+}
 
 // Reads Source Map version 3 JSON. It keeps the positions, sources and names, and no other field.
 pub fn SourceMap.decode(encoded: Str) -> SourceMap fails decoding.DecodeError {

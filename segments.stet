@@ -187,7 +187,7 @@ pub spec fn Segments.resolve(self, tag: Tag?) -> Origin? {
   Origin { source: @sources.key_at(known.source), line: known.line, column: known.column, name }
 }
 
-spec fn is_ascending(list: [Segment]) -> Bool {
+pub spec fn is_ascending(list: [Segment]) -> Bool {
   every i in 0..list.size {
     every j in 0..i { list[j].start.is_before(list[i].start) }
   }
