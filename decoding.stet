@@ -104,6 +104,11 @@ fn from_document(document: Document) -> Segments {
     segments.mark_tag(segment.start, segment.tag.map(tag => renumbered(tag, sources, names)))
   }
 
+  // The last tag is ended too, as it is in a built map.
+  if list.last() is some(last) {
+    segments.mark_tag(Position { line: last.start.line + 1, column: 0 }, none)
+  }
+
   prove every position: Position { covering(list, position) == covering(written, position) } by {
     sorting_keeps_covering(list, written, position)
   }
@@ -134,6 +139,8 @@ fn read_mappings(mappings: Str, source_count: Size, name_count: Size) -> List<Se
     every segment in result { is_within(segment.tag, source_count, name_count) }
   }
 
+  claim if succeeds { every segment in result { segment.start.line <= mappings.size } }
+
   spec lines = mappings.bytes.parts(';')
   proof parts_add_up(mappings, ';')
   var list = List<Segment>(), offset = 0, line = 0
@@ -141,7 +148,7 @@ fn read_mappings(mappings: Str, source_count: Size, name_count: Size) -> List<Se
   var deltas = List<vlq.Delta>()
   for group in mappings.split(';') {
     invariant 0 <= line <= lines.size and _rest.remaining() == lines[line..]
-    invariant offset == length_of(lines[..line])
+    invariant offset == length_of(lines[..line]) and line <= offset
     invariant after_lines(lines[..line], source_count, name_count) == totals.reading(list)
 
     totals.output_column = 0

@@ -122,6 +122,14 @@ pub fn Segments.mark_tag(edit self, start: Position, tag: Tag?) {
   }
 
   if @list.last() is some(last) and last.start == start { _ = @list.pop() }
+
+  // A tag has to be ended at the start of the next line, for readers that search back through
+  // lines.
+  if @list.last() is some(last) and last.tag is not none and last.start.line < start.line {
+    next_line = Position { line: last.start.line + 1, column: 0 }
+    if next_line != start { @list.push(Segment { start: next_line, tag: none }) }
+  }
+
   if not is_redundant(@list, Segment { start, tag }) { @list.push(Segment { start, tag }) }
 }
 

@@ -1,7 +1,7 @@
 import json
 import sourcemap { Builder, Origin, Position, SourceMap }
 import ./helpers { at, built, origin }
-import ./model { Step, columns_of, model_output, real_output }
+import ./model { Small, Step, columns_of, model_output, real_output }
 
 fn mappings(write: fn(edit Builder)) -> Text {
   json.parse(built(write).map.encode()).at("mappings").text()
@@ -100,6 +100,56 @@ test "another reader finds the model's origins, even if it searches earlier line
     expect started.last()?.1 == expected
     expect on_line.last()?.1 == expected
   }
+}
+
+fn expect_same_answers(map: SourceMap, line_count: Size) {
+  segments = plain_read(map.encode())
+  for line in 0..line_count {
+    for column in 0..8 {
+      started = segments.filter(((start, _)) => (start.line, start.column) <= (line, column))
+      expect started.last()?.1 == map.origin_at(at(line, column))
+      expect started.last_where(((start, _)) => start.line == line)?.1 == started.last()?.1
+    }
+  }
+}
+
+// Other tools leave a line's start, or all of it, without a segment.
+test "a decoded map's unmapped lines take no earlier line's origin once it's encoded" {
+  map = SourceMap.decode(`{"version":3,"sources":["a"],"mappings":"AAAA;;AACA;EACA"}`)
+  expect_same_answers(map, 5)
+  expect map.encode().contains(`"AAAA;A;AACA;A,EACA;A;"`)
+}
+
+test "another tool's map is read as a plain reader reads it, and can be passed on" (
+  lines: List<List<(Small, Small)>>,
+  earlier: List<Step>,
+) {
+  set_time_limit(120s)
+
+  // A line's segments start at columns 0, 2 and 4, in any order, and may be untagged or named.
+  groups = lines.map(line => {
+    var column = 0
+    line
+      .map(((wanted, kind)) => {
+        step = 2 * wanted - column
+        column += step
+        ["J", "F", "A", "E", "I"][step / 2 + 2] + ["", "AAC", "AAAA"][kind]
+      })
+      .join(",")
+  })
+
+  encoded = `{"version":3,"sources":["a"],"names":["n"],"mappings":"` + groups.join(";") + `"}`
+  (map, segments) = (SourceMap.decode(encoded), plain_read(encoded))
+  for line in 0..=lines.size {
+    for column in 0..6 {
+      started = segments.filter(((start, _)) => start.line == line and start.column <= column)
+      expect map.origin_at(at(line, column))
+        == started.sorted_by(((start, _)) => start.column).last()?.1
+    }
+  }
+
+  expect_same_answers(map, lines.size + 1)
+  expect_same_answers(map.through("a", real_output(earlier).map), lines.size + 1)
 }
 
 // Gives each origin one column, and expects both readers to find it there.
