@@ -59,6 +59,7 @@ pub spec fn Document.is_valid(self) -> Bool {
 }
 
 pub fn from_json(encoded: Str) -> Segments fails DecodeError {
+  claim if succeeds { result.is_closed() }
   claim succeeds == (json.decode<Document>(encoded) returns document and document.is_valid())
   claim if succeeds and json.decode<Document>(encoded) returns document {
     every position: Position { document.fields().gives(position, result.lookup(position)) }
@@ -70,6 +71,7 @@ pub fn from_json(encoded: Str) -> Segments fails DecodeError {
 }
 
 fn from_document(document: Document) -> Segments {
+  claim if succeeds { result.is_closed() }
   claim succeeds == document.is_valid()
   claim if succeeds {
     every position: Position { document.fields().gives(position, result.lookup(position)) }
@@ -96,6 +98,7 @@ fn from_document(document: Document) -> Segments {
   spec written = list
   list.sort_with((a, b) => a.start.is_before(b.start))
   for at, segment in list {
+    invariant at > 0 or segments.is_closed()
     invariant translates(document.fields(), sources, names, segments)
     invariant every position: Position {
       document.fields().names_origin(covering(list[..at], position)?.tag, segments.lookup(position))
@@ -139,7 +142,9 @@ fn read_mappings(mappings: Str, source_count: Size, name_count: Size) -> List<Se
     every segment in result { is_within(segment.tag, source_count, name_count) }
   }
 
-  claim if succeeds { every segment in result { segment.start.line <= mappings.size } }
+  claim if succeeds {
+    every segment in result { segment.start.line <= mappings.size }
+  }
 
   spec lines = mappings.bytes.parts(';')
   proof parts_add_up(mappings, ';')

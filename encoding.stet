@@ -6,9 +6,10 @@ must only panic explicitly
 
 import json { Json }
 import ./positions { Position }
-import ./segments { Segment, Segments, Tag, is_ascending, tag_in }
+import ./segments { Segment, Segments, Tag, has_no_gaps, is_ascending, tag_in }
 import ./standard {
-  Fields, Reading, after_fields, after_lines, after_segment, covering, numbers_in, segments_in,
+  Fields, Reading, after_fields, after_lines, after_segment, covering, last_started, numbers_in,
+  segments_in,
 }
 import ./vlq
 
@@ -25,17 +26,25 @@ pub spec fn Document.fields(self) -> Fields {
 }
 
 pub fn to_json(segments: Segments, file: Str?) -> Text {
+  proved require segments.is_closed()
   claim any document: Document {
     json.spells(result, document)
       and document.version == 3
       and document.file == file
       and every position: Position { document.fields().gives(position, segments.lookup(position)) }
+      and every position: Position { document.fields().suits_searching_back(position) }
   }
 
   prove every position: Position {
     covering(segments.list, position)?.tag == tag_in(segments.list, position)
   } by {
     covering_in_order(segments.list, position)
+  }
+
+  prove every position: Position {
+    last_started(segments.list, position)?.tag == tag_in(segments.list, position)
+  } by {
+    searching_back_finds_the_tag(segments.list, position)
   }
 
   json.encode(Document {

@@ -11,6 +11,7 @@ data Entry { source: Size, position: Position, segment: Size }
 
 pub type SourceMap { internal readonly segments: Segments, by_origin: List<Entry> }
   claim @by_origin.sorted((a, b) => a.is_before(b.source, b.position))
+  claim @segments.is_closed()
   claim ties_are_in_output_order(@by_origin)
   claim every entry in @by_origin { describes(entry, @segments) }
   claim every index, segment in @segments.list {
@@ -35,6 +36,7 @@ spec fn ties_are_in_output_order(entries: [Entry]) -> Bool {
 }
 
 internal fn SourceMap.of(take segments: Segments) -> SourceMap {
+  proved require segments.is_closed()
   claim identical(result.segments, old segments)
 
   var by_origin = List<Entry>()
@@ -123,6 +125,7 @@ pub fn SourceMap.through_all(self, stages: Map<Text, SourceMap>) -> SourceMap {
 
   var composed = Segments()
   for at, segment in @segments.list {
+    invariant if @segments.list[..at].last()?.tag is none { composed.is_closed() }
     invariant every position: Position {
       composed.lookup(position)
         == in_turn(@segments.resolve(tag_in(@segments.list[..at], position)), stages)
@@ -155,12 +158,14 @@ pub spec fn in_turn(answer: Origin?, stages: Map<Text, SourceMap>) -> Origin? {
 
 // Returns the map as Source Map version 3 JSON. `file` is the name of the output that it describes.
 pub fn SourceMap.encode(self, file: Str? = none) -> Text {
-  // A reader that follows the standard finds the same answer as this map, at every position.
+  // A reader that follows the standard finds the same answer as this map, at every position. So
+  // does one that searches back through lines.
   claim any document: encoding.Document {
     json.spells(result, document)
       and document.version == 3
       and document.file == file
       and every position: Position { document.fields().gives(position, @lookup(position)) }
+      and every position: Position { document.fields().suits_searching_back(position) }
   }
 
   encoding.to_json(@segments, file)

@@ -13,7 +13,7 @@ pub type Segments {
   pub readonly sources: Set<Text> = Set(),
   pub readonly names: Set<Text> = Set(),
 }
-  claim is_ascending(@list)
+  claim is_ascending(@list) and has_no_gaps(@list)
   claim every segment in @list { is_listed(segment.tag, @sources.size, @names.size) }
 
 pub fn Segments.new() -> Segments {
@@ -90,7 +90,7 @@ pub fn Segments.origin_of(self, tag: Tag) -> Origin {
 // Gives this origin to the rest of the line, from `start` on.
 pub fn Segments.mark(edit self, start: Position, origin: Origin?) {
   require @ends_by(start)
-  claim @ends_by(start)
+  claim @ends_by(start) and @is_closed() == (origin is none)
   claim every position: Position {
     @lookup(position)
       == if position.is_before(start) {
@@ -108,7 +108,7 @@ pub fn Segments.mark(edit self, start: Position, origin: Origin?) {
 
 pub fn Segments.mark_tag(edit self, start: Position, tag: Tag?) {
   require @ends_by(start), is_listed(tag, @sources.size, @names.size)
-  claim @ends_by(start)
+  claim @ends_by(start) and @is_closed() == (tag is none)
   claim identical(@sources, old @sources) and identical(@names, old @names)
   claim every position: Position {
     tag_in(@list, position)
@@ -200,6 +200,18 @@ pub spec fn is_ascending(list: [Segment]) -> Bool {
     every j in 0..i { list[j].start.is_before(list[i].start) }
   }
 }
+
+// Whether each tag that's followed by a segment is ended by the start of the next line.
+pub spec fn has_no_gaps(list: [Segment]) -> Bool {
+  every i in 1..list.size {
+    list[i - 1].tag is none
+      or list[i].start.line == list[i - 1].start.line
+      or (list[i].start.line == list[i - 1].start.line + 1 and list[i].start.column == 0)
+  }
+}
+
+// Whether the last tag has been ended.
+pub spec fn Segments.is_closed(self) -> Bool { @list.last()?.tag is none }
 
 // Whether just the first `count` segments start at this position or before it.
 pub spec fn splits_at(list: [Segment], position: Position, count: Int) -> Bool {

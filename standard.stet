@@ -44,6 +44,18 @@ pub spec fn covering(list: [Segment], position: Position) -> Segment? {
   if best is some(other) and other.start.column > last.start.column { best } else { last }
 }
 
+// Some readers depart from the standard, and take the last segment that has started, even if it's
+// on an earlier line.
+pub spec fn Fields.suits_searching_back(self, position: Position) -> Bool {
+  @segments() is some(list) and last_started(list, position)?.tag == covering(list, position)?.tag
+}
+
+pub spec fn last_started(list: [Segment], position: Position) -> Segment? {
+  last = list.last() else return none
+  has_started = (last.start.line, last.start.column) <= (position.line, position.column)
+  if has_started { last } else { last_started(list[..list.size - 1], position) }
+}
+
 // The segments in the order that they're written, or none if one is malformed or out of range.
 pub spec fn segments_in(mappings: [u8], source_count: Int, name_count: Int) -> List<Segment>? {
   (try after_lines(mappings.parts(';'), source_count, name_count)).list

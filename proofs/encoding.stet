@@ -126,3 +126,13 @@ proof fn covering_in_order(list: [Segment], position: Position) {
 
   if list.size > 0 { covering_in_order(list[..list.size - 1], position) }
 }
+
+proof fn searching_back_finds_the_tag(list: [Segment], position: Position) {
+  require has_no_gaps(list)
+  require list.last() is not some(last) or last.tag is none or position.line <= last.start.line
+  claim last_started(list, position)?.tag == tag_in(list, position)
+
+  if list.last() is some(last) and position.is_before(last.start) {
+    searching_back_finds_the_tag(list[..list.size - 1], position)
+  }
+}
