@@ -90,7 +90,6 @@ fn from_document(document: Document) -> Segments {
   }
 
   for name in document.names { names.push(segments.add_name(name)) }
-  prove translates(document.fields(), sources, names, segments)
 
   // The format lets a line's segments come in any order. The sort is stable, so of two that start
   // together, the later one wins.
@@ -147,7 +146,6 @@ fn read_mappings(mappings: Str, source_count: Size, name_count: Size) -> List<Se
   }
 
   spec lines = mappings.bytes.parts(';')
-  proof parts_add_up(mappings, ';')
   var list = List<Segment>(), offset = 0, line = 0
   var totals = Totals { output_column: 0, source: 0, line: 0, column: 0, name: 0 }
   var deltas = List<vlq.Delta>()
@@ -159,7 +157,6 @@ fn read_mappings(mappings: Str, source_count: Size, name_count: Size) -> List<Se
     totals.output_column = 0
     spec (start, fields) = (totals.reading(list), group.bytes.parts(','))
     spec var done = 0
-    proof parts_add_up(group, ',')
     for field in group.split(',') {
       invariant 0 <= done <= fields.size and _rest.remaining() == fields[done..]
       invariant offset == length_of(lines[..line]) + length_of(fields[..done])

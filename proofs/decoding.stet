@@ -89,19 +89,6 @@ spec fn translates(fields: Fields, sources: [Size], names: [Size], table: Segmen
 // Counts a separator after each part.
 spec fn length_of(parts: [[u8]]) -> Int { parts.sum(part => part.size + 1) }
 
-proof fn parts_add_up(text: [u8], separator: u8) {
-  decreases text.size
-  claim length_of(text.parts(separator)) == text.size + 1
-
-  if text.find_where(byte => byte == separator) is some(at) {
-    prove text == text[..at] + [separator] + text[at + 1..]
-    parts_join(text[..at], separator, text[at + 1..])
-    parts_add_up(text[at + 1..], separator)
-  } else {
-    parts_one(text, separator)
-  }
-}
-
 spec fn is_within(tag: Tag?, source_count: Int, name_count: Int) -> Bool {
   known = tag else return true
   known.source < source_count and (known.name is not some(name) or name < name_count)

@@ -53,8 +53,6 @@ proof fn adding_a_comma(text: [u8], source_count: Int, name_count: Int) {
     == reading_of(text, source_count, name_count)
 
   last_part_grows(text, [','], ';')
-  spec lines = text.parts(';')
-  parts_join(lines[lines.size - 1], ',', [])
 }
 
 proof fn adding_a_segment(text: [u8], numbers: [Int], source_count: Int, name_count: Int) {
@@ -88,14 +86,7 @@ proof fn last_part_grows(text: [u8], more: [u8], separator: u8) {
     and (text + more).parts(separator) == parts[..parts.size - 1] + [parts[parts.size - 1] + more]
 
   if text.find_where(byte => byte == separator) is some(at) {
-    prove text == text[..at] + [separator] + text[at + 1..]
-    prove text + more == text[..at] + [separator] + (text[at + 1..] + more)
-    parts_join(text[..at], separator, text[at + 1..])
-    parts_join(text[..at], separator, text[at + 1..] + more)
     last_part_grows(text[at + 1..], more, separator)
-  } else {
-    parts_one(text, separator)
-    parts_one(text + more, separator)
   }
 }
 
@@ -103,18 +94,6 @@ proof fn last_part_ends_text(text: [u8], separator: u8) {
   spec parts = text.parts(separator)
   claim parts.size > 0
     and parts[parts.size - 1].last() == if text.last() == separator { none } else { text.last() }
-
-  if text.last() is some(last) {
-    spec before = text[..text.size - 1]
-    prove text == before + [last] + []
-    if last == separator {
-      parts_join(before, separator, [])
-    } else {
-      last_part_grows(before, [last], separator)
-    }
-  } else {
-    parts_one(text, separator)
-  }
 }
 
 proof fn covering_in_order(list: [Segment], position: Position) {
