@@ -9,7 +9,7 @@ import json { Json }
 import ./positions { Position }
 import ./segments { Segment, Segments, Tag, tag_in }
 import ./standard {
-  Fields, covering, rooted, Reading, after_fields, after_lines, after_segment, segments_in,
+  Fields, Reading, after_fields, after_lines, after_segment, covering, rooted, segments_in,
 }
 import ./vlq
 

@@ -55,6 +55,18 @@ test "a root's own slash isn't doubled" {
   expect map.origin_at(at(0, 0)) == origin("src/a")
 }
 
+test "the JSON may have escapes, nulls, fields in any order, and any file" {
+  file = each(`"out.js"`, "null", "7")
+  map = SourceMap.decode(
+    ` { "mappings": "AAAAA", "names": ["\ud83d\ude00"], "sourceRoot": null,`
+      + ` "sources": ["\u00e9\/a\\b"], "file": `
+      + file
+      + `, "version": 3 } `
+  )
+
+  expect map.origin_at(at(0, 0)) == origin(`é/a\b`, 0, 0, "😀")
+}
+
 test "an appended character has the origin of its first column" {
   output = Output { text: "😀x\ny", map: decoded("AAAA,CCAA,SDAA;ACAA") }.wrapped("(", ")")
   expect picture(output) == [".aab", "b."]
