@@ -3,6 +3,7 @@
 ## Open questions about the spec
 - **What does "wraps" mean?** It could be putting text around other text, or breaking long lines. The package does both, and only breaks a line between two fragments.
 - **Which encoding?** The spec only says "compact". It's Source Map version 3, which browsers and debuggers read. So lines and columns count from 0, and a column is a UTF-16 code unit.
+- **How large may a position be?** Up to 2^56 is encoded and decoded exactly, but the standard only has 32-bit numbers. So other readers may refuse or misread a line or a column of 2^31 or more, which is an exception to rule 5. `encode` can't fail, so it doesn't refuse one.
 - **What ends a line?** Only LF does, so CR LF works too. JavaScript also ends a line at a lone CR, U+2028 and U+2029, and most other languages don't. A generator of JavaScript should escape those.
 
 ## Rules that must always hold
@@ -21,4 +22,5 @@
 - `space_or_break` breaks with an LF, and counts a tab as one column.
 - A composed origin has the earlier stage's name, even if that stage gave none. If that stage maps the place to nothing, so does the composed map.
 - Sources are compared by their exact spelling. Chaining through a source that the map doesn't have changes nothing, since a stage may use none of an input.
+- An encoded map ends each tag by the start of the next line, for readers that search back through lines. So encoding a decoded map may add untagged segments, including one on the line after its last tag.
 - In a decoded map, a segment reaches to the next one or the end of its line, and of two that start together the later wins. `sourceRoot` is put in front of each source, and a null source has an empty name.

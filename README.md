@@ -56,16 +56,32 @@ fn main() {
 Lookups are binary searches. With a million tagged fragments, building, indenting, composing and decoding each take under a second. `append` and an Output's methods copy, so for deep nesting, pass one Builder down.
 
 ## What's proved
-- Each character given to `add` or `add_line` maps to its fragment's origin, or to nothing if it has none. Those two, `append` and `finish` change no earlier character's origin.
+**Building**
+- Each character given to `add` or `add_line` maps to its fragment's origin, or to nothing if it has none. Each one given to `add_copied` maps to its own line in the source.
 - `append`, and an Output's `indented` and `wrapped`, keep every character's origin.
 - Those calls write their text in order, with only the indentation added, and that maps to nothing.
-- At every position, a composed map gives the same answer as its stages in turn.
-- `spans_from` and `spans_from_line` cover exactly the positions that `origin_at` maps to that place or line.
+- `space_or_break` adds one untagged space if the next fragment's first line would fit, and otherwise one untagged line break. It adds nothing at the start of a line.
+- `Builder.indented` calls its body once, with the text and origins so far, and with its indent after the outer ones. It keeps what the body wrote, and puts the indentation back, even if the body fails. That's proved in proved.stet, for a body that may leave any builder at all.
+- No other method of a Builder changes an earlier character or its origin. Nothing maps past the end of a finished text.
 
-The proofs are about the position where a character starts, and about calls that return. They share the code's table of how many columns a character takes, which is tested against the standard library.
+These proofs are about the position where a character starts. They share the code's table of how many columns a character takes, which is tested against the standard library.
+
+**Looking up**
+- At every position, a composed map gives the same answer as its stages in turn.
+- `spans_from` and `spans_from_line` cover exactly the positions that `origin_at` maps to that place or line. The spans go by their column in the source, and then by the output's order.
+
+**Encoding and decoding.** These proofs compare the code with standard.stet, which is a plain reader of the format that calls none of the package's code.
+- For every map, `encode` writes JSON in which that reader finds the map's own answer at every position, with sources and names spelled exactly. So does a reader that searches back through earlier lines.
+- Once the JSON's fields are read, `decode` accepts just the version 3 maps that the plain reader accepts, and gives its answer at every position. No index or sum can fail while it reads the mappings.
+
+All the proofs are about calls that return.
 
 ## What's only tested
-- Encoding and decoding: by round trips, a separate reader and damaged input. No browser or debugger is among the tests.
-- That nested `Builder.indented` calls add up their indents, the lines that `add_copied` assigns, where `space_or_break` breaks, and the order of spans. A plain model checks the first three on generated sequences of calls.
+- That standard.stet is the format that other tools use. The tests have samples that were worked by hand, and a second reader, but no browser or debugger. standard.stet is more lenient than some readers, since it allows empty segments, padded numbers and numbers up to 2^56.
+- That the JSON's fields have the right names, and that `decode` reads the fields that `encode` wrote. That's the one step of a round trip that isn't proved, and it's tested with odd and generated sources and names.
+- Which `DecodeError` a bad map gets, and its offset.
+- The origin of a character's second column, and of the columns past a line break.
+- That neighbors with the same origin are one span, and that an encoded map is compact.
+- Speed, by a million fragments in test/large.stet.
 
 Checked at run time, by a panic: that an indent has no LF, and that `add_copied` doesn't count past line 2^56.
