@@ -78,6 +78,19 @@ test "what isn't a version 3 map is refused" {
   expect SourceMap.decode(`{"version":3,"sections":[]}`) fails :has_sections
 }
 
+// A writer that has one record for both kinds of map fills in the other kind's field.
+test "an index map is refused even if it has mappings too" {
+  inner = `{"version":3,"sources":["b"],"mappings":"AAAA"}`
+  sections = `"sections":[{"offset":{"line":0,"column":0},"map":` + inner + "}]"
+  mappings = each(`"mappings":null`, `"mappings":""`, `"sources":["a"],"mappings":"AAAA"`)
+  expect SourceMap.decode("\{\"version\":3,{mappings},{sections}}") fails :has_sections
+}
+
+test "a map whose sections are null isn't an index map" {
+  map = SourceMap.decode(`{"version":3,"sources":["a"],"mappings":"AAAA","sections":null}`)
+  expect map.origin_at(at(0, 0)) == origin("a")
+}
+
 test "a malformed segment is refused" {
   bad = each("AA", "AAA", "AAAAAA", "g", "AAA=", "é", "///////////f", "ggggggggggggggB")
   expect decoded("AAAA;;{bad}") fails :malformed_segment(6)
