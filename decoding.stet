@@ -54,8 +54,9 @@ pub spec fn Document.fields(self) -> Fields {
   }
 }
 
+// A map that has sections keeps its origins there, and `fields` would lose them.
 pub spec fn Document.is_valid(self) -> Bool {
-  @version == 3 and @mappings is not none and @fields().segments() is not none
+  @version == 3 and @sections is none and @mappings is not none and @fields().segments() is not none
 }
 
 pub fn from_json(encoded: Str) -> Segments fails DecodeError {
