@@ -39,7 +39,7 @@ pub data Document {
   sources: List<Text?> = [],
   names: List<Text> = [],
   mappings: Text? = none,
-  sections: json.RawJson? = none,
+  sections: List<json.RawJson>? = none,
 }
 
 pub Document is Json { casing = :camel }
@@ -79,10 +79,8 @@ fn from_document(document: Document) -> Segments {
   }
 
   if document.version != 3 { fail DecodeError.unsupported_version(document.version) }
-  mappings = document.mappings else {
-    if document.sections is not none { fail DecodeError.has_sections }
-    fail DecodeError.not_a_map("it has no mappings")
-  }
+  if document.sections is not none { fail DecodeError.has_sections }
+  mappings = document.mappings else fail DecodeError.not_a_map("it has no mappings")
 
   var segments = Segments(), sources = List<Size>(), names = List<Size>()
   root = document.source_root else ""
