@@ -96,19 +96,19 @@ pub fn SourceMap.spans_from_line(self, source: Str, line: Size) -> List<Span> {
 
 // Chains this map through an earlier stage, whose output this map calls `source`. Origins in other
 // sources stay as they are.
-pub fn SourceMap.through(self, source: Str, take earlier: SourceMap) -> SourceMap {
+pub fn SourceMap.through(self, source: Str, earlier: SourceMap) -> SourceMap {
   claim every position: Position {
     result.lookup(position) == match @lookup(position) {
       some(origin) if origin.source == source => {
-        (old earlier).lookup(Position { line: origin.line, column: origin.column })
+        earlier.lookup(Position { line: origin.line, column: origin.column })
       }
       other => other
     }
   }
 
-  var stages = Map<Text, SourceMap>()
-  stages[source] = earlier
-  @through_all(stages)
+  @retagged(origin => {
+    if origin.source == source { earlier.origin_at(origin.position()) } else { origin }
+  })
 }
 
 // Chains this map through the stages that made its sources, each under the name of its output. An
@@ -123,30 +123,38 @@ pub fn SourceMap.through_all(self, stages: Map<Text, SourceMap>) -> SourceMap {
     if @lookup(position) is none { result.lookup(position) is none }
   }
 
+  @retagged(origin => {
+    if stages.get(origin.source) is some(earlier) {
+      earlier.origin_at(origin.position())
+    } else {
+      origin
+    }
+  })
+}
+
+// Returns a map in which each origin is replaced by the one that `traced` gives for it.
+fn SourceMap.retagged(self, traced: pure fn(Origin) -> Origin?) -> SourceMap {
+  claim every position: Position {
+    result.lookup(position) == if @lookup(position) is some(origin) { traced(origin) } else { none }
+  }
+
   var composed = Segments()
   for at, segment in @segments.list {
     invariant if @segments.list[..at].last()?.tag is none { composed.is_closed() }
     invariant every position: Position {
       composed.lookup(position)
-        == in_turn(@segments.resolve(tag_in(@segments.list[..at], position)), stages)
+        == if @segments.resolve(tag_in(@segments.list[..at], position)) is some(origin) {
+          traced(origin)
+        } else {
+          none
+        }
     }
 
-    origin = segment.tag.map(tag => @segments.origin_of(tag))
-    composed.mark(segment.start, traced(origin, stages))
+    origin: Origin? = if segment.tag is some(tag) { traced(@segments.origin_of(tag)) } else { none }
+    composed.mark(segment.start, origin)
   }
 
   SourceMap.of(composed)
-}
-
-fn traced(origin: Origin?, stages: Map<Text, SourceMap>) -> Origin? {
-  claim result == in_turn(origin, stages)
-
-  known = try origin
-  if stages.get(known.source) is some(earlier) {
-    earlier.origin_at(known.position())
-  } else {
-    known
-  }
 }
 
 // Takes one stage's answer, and looks it up in the stage before.
