@@ -50,6 +50,15 @@ test "a source that's listed twice is one source, and a null one has an empty na
   expect map.origin_at(at(0, 1)) == origin("")
 }
 
+test "a null source has an empty name under a root too" {
+  map = SourceMap.decode(
+    `{"version":3,"sourceRoot":"src","sources":[null,"a",""],"mappings":"AAAA,CCAA,CCAA"}`
+  )
+
+  expect map.origin_at(at(0, 0)) == origin("")
+  expect map.origin_at(at(0, 1)) == origin("src/a") and map.origin_at(at(0, 2)) == origin("src/")
+}
+
 test "a root's own slash isn't doubled" {
   map = SourceMap.decode(`{"version":3,"sourceRoot":"src/","sources":["a"],"mappings":"AAAA"}`)
   expect map.origin_at(at(0, 0)) == origin("src/a")
