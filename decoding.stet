@@ -44,11 +44,10 @@ pub data Document {
 
 pub Document is Json { casing = :camel }
 
-// A source that's null has an empty name.
 pub spec fn Document.fields(self) -> Fields {
   Fields {
     root: @source_root else "",
-    sources: @sources.map(source => source else ""),
+    sources: @sources,
     names: @names,
     mappings: (@mappings else "").bytes,
   }
@@ -84,9 +83,7 @@ fn from_document(document: Document) -> Segments {
 
   var segments = Segments(), sources = List<Size>(), names = List<Size>()
   root = document.source_root else ""
-  for source in document.sources {
-    sources.push(segments.add_source(under(root, source else "")))
-  }
+  for source in document.sources { sources.push(segments.add_source(under(root, source))) }
 
   for name in document.names { names.push(segments.add_name(name)) }
 
@@ -124,10 +121,11 @@ fn renumbered(tag: Tag, sources: [Size], names: [Size]) -> Tag {
   Tag { ..tag, source: sources[tag.source], name: tag.name.map(index => names[index]) }
 }
 
-fn under(root: Str, source: Str) -> Text {
+fn under(root: Str, source: Text?) -> Text {
   claim result.bytes == rooted(root, source)
 
-  if root.is_empty() or root.ends_with("/") { root + source } else { "{root}/{source}" }
+  path = source else ""
+  if root.is_empty() or root.ends_with("/") { root + path } else { "{root}/{path}" }
 }
 
 // A segment's numbers are differences, which are added to these, in this order.

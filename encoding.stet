@@ -22,7 +22,12 @@ pub data Document is Json {
 }
 
 pub spec fn Document.fields(self) -> Fields {
-  Fields { root: "", sources: @sources, names: @names, mappings: @mappings.bytes }
+  Fields {
+    root: "",
+    sources: @sources.map(source => some(source)),
+    names: @names,
+    mappings: @mappings.bytes,
+  }
 }
 
 pub fn to_json(segments: Segments, file: Str?) -> Text {

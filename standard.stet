@@ -5,7 +5,7 @@ import ./positions { Origin, Position }
 import ./segments { Segment, Tag }
 
 // The fields of a map that say where its output came from.
-pub spec data Fields { root: Text, sources: List<Text>, names: List<Text>, mappings: List<u8> }
+pub spec data Fields { root: Text, sources: List<Text?>, names: List<Text>, mappings: List<u8> }
 
 pub spec fn Fields.segments(self) -> List<Segment>? {
   segments_in(@mappings, @sources.size, @names.size)
@@ -20,8 +20,8 @@ pub spec fn Fields.gives(self, position: Position, answer: Origin?) -> Bool {
 pub spec fn Fields.names_origin(self, tag: Tag?, answer: Origin?) -> Bool {
   known = tag else return answer is none
   origin = answer else return false
-  source = @sources.get(known.source) else return false
-  origin.source.bytes == rooted(@root, source)
+  known.source < @sources.size
+    and origin.source.bytes == rooted(@root, @sources[known.source])
     and origin.line == known.line
     and origin.column == known.column
     and if known.name is some(index) {
@@ -31,8 +31,11 @@ pub spec fn Fields.names_origin(self, tag: Tag?, answer: Origin?) -> Bool {
     }
 }
 
-pub spec fn rooted(root: [u8], source: [u8]) -> [u8] {
-  if root.size == 0 or root[root.size - 1] == '/' { root + source } else { root + ['/'] + source }
+// A null source is unknown, so it isn't under the root. Its name is empty.
+pub spec fn rooted(root: [u8], source: Text?) -> [u8] {
+  known = source else return []
+  path = known.bytes
+  if root.size == 0 or root[root.size - 1] == '/' { root + path } else { root + ['/'] + path }
 }
 
 // The nearest segment that starts at this position or earlier on its line. The list can be in any
