@@ -84,7 +84,6 @@ fn from_document(document: Document) -> Segments {
   var segments = Segments(), sources = List<Size>(), names = List<Size>()
   root = document.source_root else ""
   for source in document.sources { sources.push(segments.add_source(under(root, source))) }
-
   for name in document.names { names.push(segments.add_name(name)) }
 
   // The format lets a line's segments come in any order. The sort is stable, so of two that start
@@ -124,7 +123,7 @@ fn renumbered(tag: Tag, sources: [Size], names: [Size]) -> Tag {
 fn under(root: Str, source: Text?) -> Text {
   claim result.bytes == rooted(root, source)
 
-  path = source else ""
+  path = source else return ""
   if root.is_empty() or root.ends_with("/") { root + path } else { "{root}/{path}" }
 }
 
