@@ -43,6 +43,13 @@ test "a stage can rewrite a file under the same name" {
   expect second.map.through("a", first_stage()).origin_at(at(0, 0)) == origin("a", 4, 1, "price")
 }
 
+test "a copied line is chained by its first column, and an appended one keeps each origin" {
+  first = Output { text: "x + y", map: first_stage() }
+  copied = built((edit out) => out.add_copied(first.text, origin("m")))
+  expect picture(Output { ..copied, map: copied.map.through("m", first.map) }) == ["aaaaa"]
+  expect picture(built((edit out) => out.append(first))) == ["a...b"]
+}
+
 fn model_lookup(page: [Cell], wanted: Origin) -> Origin? {
   columns = columns_of(page)
   on_line = columns.filter(column => column.0.line == wanted.line)
