@@ -1,10 +1,12 @@
 # Notes
 
 ## Open questions about the spec
+- **Should `add_copied` keep columns?** It maps a whole line to where that line starts. So when it copies an earlier stage's output and the map is chained, the whole line takes the origin of its first character: untagged text gains one, other fragments get the wrong one, and an indented line gets none. That meets rule 3, but a user could expect rules 1 and 2 to hold from end to end, as they do with `append`. The alternative is a segment for each character, which adds about 5 bytes to the encoded map for each.
+- **How long may a source or a name be?** There's no limit, and the package assumes that they're short. Composing and appending read one for each segment, so a 1 MB `data:` URL on 100,000 segments takes many seconds. `decode` copies `sourceRoot` for each source, so a hostile map of 350 KB can take 1.5 GB. The alternatives are a limit, or sharing these texts, which would change `Origin`.
 - **What does "wraps" mean?** It could be putting text around other text, or breaking long lines. The package does both, and only breaks a line between two fragments.
 - **Which encoding?** The spec only says "compact". It's Source Map version 3, which browsers and debuggers read. So lines and columns count from 0, and a column is a UTF-16 code unit.
 - **How large may a position be?** Up to 2^56 is encoded and decoded exactly, but the standard only has 32-bit numbers. So other readers may refuse or misread a line or a column of 2^31 or more, which is an exception to rule 5. `encode` can't fail, so it doesn't refuse one.
-- **What ends a line?** Only LF does, so CR LF works too. JavaScript also ends a line at a lone CR, U+2028 and U+2029, and most other languages don't. A generator of JavaScript should escape those.
+- **What ends a line?** Only LF does, so CR LF works too. JavaScript also ends a line at a lone CR, U+2028 and U+2029, and most other languages don't. A generator of JavaScript should escape those, or an engine will report each later line one too far down. Nor is the text after a lone CR indented, even at the start of a line, so an indent of "// " doesn't comment it out.
 
 ## Rules that must always hold
 1. Every character of a tagged fragment maps back to that fragment's origin, however it's later indented, nested or wrapped.
@@ -23,4 +25,5 @@
 - A composed origin has the earlier stage's name, even if that stage gave none. If that stage maps the place to nothing, so does the composed map.
 - Sources are compared by their exact spelling. Chaining through a source that the map doesn't have changes nothing, since a stage may use none of an input.
 - An encoded map ends each tag by the start of the next line, for readers that search back through lines. So encoding a decoded map may add untagged segments, including one on the line after its last tag.
-- In a decoded map, a segment reaches to the next one or the end of its line, and of two that start together the later wins. `sourceRoot` is put in front of each source, and a null source has an empty name.
+- In a decoded map, a segment reaches to the next one or the end of its line, and of two that start together the later wins. `sourceRoot` is put in front of each source, apart from a null one, which has an empty name. Half of a surrogate pair in a source or a name is read as U+FFFD.
+- A map is an index map if it has a list of `sections`, even an empty one, or one beside `mappings`.

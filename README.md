@@ -53,16 +53,18 @@ fn main() {
 | `encode(file)` | The map as JSON. |
 | `SourceMap.decode(json)` | A map that this package or another tool wrote, or fails with a `DecodeError`. It doesn't keep `sourcesContent`, and refuses an index map. |
 
-Lookups are binary searches. With a million tagged fragments, building, indenting, composing and decoding each take under a second. `append` and an Output's methods copy, so for deep nesting, pass one Builder down.
+**To include text that already has a map, use `append`.** `add_copied` maps a whole line to where it starts, so after `through`, all of that line would have the origin of its first character.
+
+Lookups are binary searches. With a million tagged fragments, building, indenting, composing and decoding each take under a second. `append` and an Output's methods copy, so for deep nesting, pass one Builder down. Time and memory also grow with the length of sources and names, which has no limit, so a hostile map can cost far more than its size (see NOTES.md).
 
 ## What's proved
 **Building**
-- Each character given to `add` or `add_line` maps to its fragment's origin, or to nothing if it has none. Each one given to `add_copied` maps to its own line in the source.
+- Each character given to `add` or `add_line` maps to its fragment's origin, or to nothing if it has none. Each one given to `add_copied` maps to its own line in the source, at the column where the copy of that line starts.
 - `append`, and an Output's `indented` and `wrapped`, keep every character's origin.
 - Those calls write their text in order, with only the indentation added, and that maps to nothing.
 - `space_or_break` adds one untagged space if the next fragment's first line would fit, and otherwise one untagged line break. It adds nothing at the start of a line.
 - `Builder.indented` calls its body once, with the text and origins so far, and with its indent after the outer ones. It keeps what the body wrote, and puts the indentation back, even if the body fails. That's proved in proved.stet, for a body that may leave any builder at all.
-- No other method of a Builder changes an earlier character or its origin. Nothing maps past the end of a finished text.
+- No other method of a Builder changes an earlier character or its origin. Nothing maps past the end of the text that `finish` returns.
 
 These proofs are about the position where a character starts. They share the code's table of how many columns a character takes, which is tested against the standard library.
 
@@ -72,7 +74,7 @@ These proofs are about the position where a character starts. They share the cod
 
 **Encoding and decoding.** These proofs compare the code with standard.stet, which is a plain reader of the format that calls none of the package's code.
 - For every map, `encode` writes JSON in which that reader finds the map's own answer at every position, with sources and names spelled exactly. So does a reader that searches back through earlier lines.
-- Once the JSON's fields are read, `decode` accepts just the version 3 maps that the plain reader accepts, and gives its answer at every position. No index or sum can fail while it reads the mappings.
+- Once the JSON's fields are read, `decode` accepts just the version 3 maps that have no sections and that the plain reader accepts, and gives its answer at every position. No index or sum can fail while it reads the mappings.
 
 All the proofs are about calls that return.
 
@@ -82,6 +84,6 @@ All the proofs are about calls that return.
 - Which `DecodeError` a bad map gets, and its offset.
 - The origin of a character's second column, and of the columns past a line break.
 - That neighbors with the same origin are one span, and that an encoded map is compact.
-- Speed, by a million fragments in test/large.stet.
+- Speed, by a million fragments in test/large.stet, and by many small calls beside a large map in test/repeated.stet.
 
 Checked at run time, by a panic: that an indent has no LF, and that `add_copied` doesn't count past line 2^56.
