@@ -1,7 +1,7 @@
 // Joins fragments into a text and its map.
 
 import ./cells {
-  Cell, cell, cells_of, characters_advance, copied, copying_a_run, end_after_run, end_of,
+  Cell, cell, cells_of, characters_advance, copied_lines, copying_a_run, end_after_run, end_of,
   end_on_same_line, is_run, margin, placed, placing_a_run, placing_in_parts, placing_keeps_tags,
   placing_plainly, separator, stamped, tagged,
 }
@@ -65,12 +65,19 @@ pub fn Builder.add_line(edit self, fragment: Str = "", origin: Origin? = none) {
   @add("\n")
 }
 
-// Appends text that was copied unchanged from `start` in a source. Its first line maps to `start`,
-// and each later one to the beginning of its own line there.
+// Appends text that was copied unchanged from `start` in a source.
 pub fn Builder.add_copied(edit self, text: Str, start: Origin) {
-  claim @cells() == placed((old self).cells(), @indentation, copied(text, start))
+  claim @cells() == placed((old self).cells(), @indentation, copied_lines(text, start))
 
-  spec (page, cells) = (@cells(), copied(text, start))
+  @add_copied_lines(text, start)
+}
+
+// Appends copied text with one segment for each line. All of its first line maps to `start`, and
+// all of each later one to the beginning of its own line in the source.
+pub fn Builder.add_copied_lines(edit self, text: Str, start: Origin) {
+  claim @cells() == placed((old self).cells(), @indentation, copied_lines(text, start))
+
+  spec (page, cells) = (@cells(), copied_lines(text, start))
   var done = 0, index = 0
   while done < text.size {
     invariant 0 <= done <= cells.size and @cells() == placed(page, @indentation, cells[..done])

@@ -16,7 +16,7 @@ pub spec fn stamped(fragment: [u8], origin: Origin?) -> [Cell] {
 }
 
 // Text that was copied from `start`. Each byte belongs to the line that it was on there.
-pub spec fn copied(text: [u8], start: Origin) -> [Cell] {
+pub spec fn copied_lines(text: [u8], start: Origin) -> [Cell] {
   claim result.size == text.size
   claim every at in 0..text.size {
     result[at] == cell(text[at], lines_below(start, text[..at].count(byte => byte == '\n')))
@@ -24,7 +24,7 @@ pub spec fn copied(text: [u8], start: Origin) -> [Cell] {
 
   last = text.last() else return []
   before = text[..text.size - 1]
-  copied(before, start) + [cell(last, lines_below(start, before.count(byte => byte == '\n')))]
+  copied_lines(before, start) + [cell(last, lines_below(start, before.count(byte => byte == '\n')))]
 }
 
 pub spec fn lines_below(start: Origin, count: Int) -> Origin? {
@@ -126,7 +126,8 @@ pub proof fn copying_a_run(text: [u8], origin: Origin, start: Int, end: Int) {
   require 0 <= start < end <= text.size, is_run(text[start..end])
 
   spec index = text[..start].count(byte => byte == '\n')
-  claim copied(text, origin)[start..end] == stamped(text[start..end], lines_below(origin, index))
+  claim copied_lines(text, origin)[start..end]
+    == stamped(text[start..end], lines_below(origin, index))
   claim text[..end].count(byte => byte == '\n') == index + Int(text[end - 1] == '\n')
 
   prove every at in start..end { text[..at].count(byte => byte == '\n') == index }

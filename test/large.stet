@@ -43,9 +43,9 @@ fn check(map: SourceMap, per_line: Size) {
   }
 }
 
-fn check_copying() {
+fn check_copying_lines() {
   var out = Builder()
-  out.add_copied("a😀\n".repeat(fragment_count), origin_of(0))
+  out.add_copied_lines("a😀\n".repeat(fragment_count), origin_of(0))
   last = fragment_count - 1
   found = out.finish().map.origin_at(Position { line: last, column: 1 })
   if found?.line != last { fail WrongAnswer { fragment: last } }
@@ -60,7 +60,7 @@ fn timed<R: Owned, E>(label: Str, work: fn() -> R fails E) -> R fails E {
 
 fn main() {
   Console.print("{fragment_count} copied lines")
-  timed("copy", check_copying)
+  timed("copy", check_copying_lines)
 
   for per_line in [10, fragment_count] {
     Console.print("{per_line} fragments to a line")

@@ -52,6 +52,7 @@ fn add_to_a_large_builder(edit out: Builder) {
       body.space_or_break("x", 80)
       body.append(chunk(n))
       body.add_copied("x", origin_of(n))
+      body.add_copied_lines("x", origin_of(n))
       body.add_line()
     })
 

@@ -65,8 +65,8 @@ test "an empty builder makes an empty text" {
   expect output.text == "" and output.map.origin_at(at(0, 0)) is none
 }
 
-test "each line of copied text maps to its own line in the source" {
-  output = built((edit out) => out.add_copied("one\ntwo\nthree", origin("a", 10, 4, "raw")))
+test "each copied line maps to its own line in the source" {
+  output = built((edit out) => out.add_copied_lines("one\ntwo\nthree", origin("a", 10, 4, "raw")))
   expect output.map.origin_at(at(0, 2)) == origin("a", 10, 4, "raw")
   expect output.map.origin_at(at(1, 0)) == origin("a", 11, 0)
   expect output.map.origin_at(at(2, 4)) == origin("a", 12, 0)

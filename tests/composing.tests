@@ -45,7 +45,7 @@ test "a stage can rewrite a file under the same name" {
 
 test "a copied line is chained by its first column, and an appended one keeps each origin" {
   first = Output { text: "x + y", map: first_stage() }
-  copied = built((edit out) => out.add_copied(first.text, origin("m")))
+  copied = built((edit out) => out.add_copied_lines(first.text, origin("m")))
   expect picture(Output { ..copied, map: copied.map.through("m", first.map) }) == ["aaaaa"]
   expect picture(built((edit out) => out.append(first))) == ["a...b"]
 }
