@@ -1,9 +1,9 @@
 // Joins fragments into a text and its map.
 
 import ./cells {
-  Cell, cell, cells_of, characters_advance, copied_lines, copying_a_run, end_after_run, end_of,
-  end_on_same_line, is_run, margin, placed, placing_a_run, placing_in_parts, placing_keeps_tags,
-  placing_plainly, separator, stamped, tagged,
+  Cell, cell, cells_of, characters_advance, copied, copied_lines, copying_a_run, end_after_run,
+  end_of, end_on_same_line, is_run, margin, placed, placing_a_run, placing_in_parts,
+  placing_keeps_tags, placing_plainly, separator, stamped, tagged,
 }
 import ./maps { SourceMap }
 import ./positions { Origin, Position, columns_for, width }
@@ -67,7 +67,7 @@ pub fn Builder.add_line(edit self, fragment: Str = "", origin: Origin? = none) {
 
 // Appends text that was copied unchanged from `start` in a source.
 pub fn Builder.add_copied(edit self, text: Str, start: Origin) {
-  claim @cells() == placed((old self).cells(), @indentation, copied_lines(text, start))
+  claim @cells() == placed((old self).cells(), @indentation, copied(text, start))
 
   @add_copied_lines(text, start)
 }

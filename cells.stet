@@ -15,7 +15,32 @@ pub spec fn stamped(fragment: [u8], origin: Origin?) -> [Cell] {
   fragment.map(byte => cell(byte, origin))
 }
 
-// Text that was copied from `start`. Each byte belongs to the line that it was on there.
+// Text that was copied from `start`. Each character belongs to the place that it had there.
+pub spec fn copied(text: [u8], start: Origin) -> [Cell] {
+  require text.size <= 1 << 48
+  claim result.size == text.size
+  claim every at in 0..text.size { result[at] == cell(text[at], place_after(start, text[..at])) }
+
+  last = text.last() else return []
+  before = text[..text.size - 1]
+  copied(before, start) + [cell(last, place_after(start, before))]
+}
+
+// Where a source has got to once this text has followed `start`. The name stays behind.
+pub spec fn place_after(start: Origin, text: [u8]) -> Origin? {
+  require text.size <= 1 << 48
+
+  if text.size == 0 { return start }
+  end = end_of(text)
+  column = if end.line == 0 { start.column + end.column } else { end.column }
+  Origin {
+    source: start.source,
+    line: try Size.of(start.line + end.line),
+    column: try Size.of(column),
+  }
+}
+
+// Text that was copied by lines. Each byte belongs to the line that it was on there.
 pub spec fn copied_lines(text: [u8], start: Origin) -> [Cell] {
   claim result.size == text.size
   claim every at in 0..text.size {

@@ -1,7 +1,8 @@
 // Laws that take more than one call. Nothing imports this file, which is only here to be proved.
 
-import ./builder { Builder, Indent }
-import ./cells { placed, stamped }
+import ./builder { Builder, Indent, Output }
+import ./cells { Cell, copied, placed, stamped }
+import ./maps { SourceMap }
 import ./positions { Origin }
 
 pub data BodyFailed {}
@@ -41,4 +42,61 @@ pub fn add_nested(edit out: Builder, outer: Indent, inner: Indent, fragment: Str
     outer,
     (edit block) => block.indented(inner, (edit body) => body.add(fragment, origin)),
   )
+}
+
+// Copying a stage's whole output, and then chaining through its map, gives the new text the origins
+// that `append` would have. The builder may hold any text, and be under any indentation.
+pub fn copy_and_append(out: Builder, stage: Output, source: Str, name: Text?) -> (Output, Output) {
+  claim result.0.cells().size == result.1.cells().size
+  claim every at in out.cells().size..result.0.cells().size {
+    result.0.cells()[at] == result.1.cells()[at]
+  }
+
+  start = Origin { source, line: 0, column: 0, name }
+  var copying = copy out, appending = copy out
+  copying.add_copied(stage.text, start)
+  appending.append(stage)
+  unchained = copying.finish()
+  spec written = unchained.cells()
+  chained = Output { text: unchained.text, map: unchained.map.through(source, stage.map) }
+
+  spec cells = copied(stage.text, start)
+  prove every at in 0..cells.size { chains_to(cells[at], stage.cells()[at], source, stage.map) }
+  proof placing_keeps_chains(out.cells(), out.indentation, cells, stage.cells(), source, stage.map)
+  prove every at in out.cells().size..written.size {
+    chains_to(written[at], chained.cells()[at], source, stage.map)
+  }
+
+  (chained, appending.finish())
+}
+
+// Whether looking a cell of `source` up in the earlier map gives the other cell.
+spec fn chains_to(from: Cell, to: Cell, source: Str, earlier: SourceMap) -> Bool {
+  from.byte == to.byte
+    and if from.origin is some(origin) {
+      origin.source == source and to.origin == earlier.lookup(origin.position())
+    } else {
+      to.origin is none
+    }
+}
+
+proof fn placing_keeps_chains(
+  page: [Cell],
+  indentation: [u8],
+  from: [Cell],
+  to: [Cell],
+  source: Str,
+  earlier: SourceMap,
+) {
+  require from.size == to.size
+  require every at in 0..from.size { chains_to(from[at], to[at], source, earlier) }
+
+  spec (before, after) = (placed(page, indentation, from), placed(page, indentation, to))
+  claim before.size == after.size
+  claim every at in page.size..before.size { chains_to(before[at], after[at], source, earlier) }
+
+  if from.size > 0 {
+    last = from.size - 1
+    placing_keeps_chains(page, indentation, from[..last], to[..last], source, earlier)
+  }
 }

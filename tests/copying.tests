@@ -1,5 +1,6 @@
 import sourcemap { Output, SourceMap, Span }
-import ./helpers { at, built, origin, picture }
+import ./helpers { at, built, origin }
+import ./model { Margin, Step, real_output }
 
 test "a copied and chained line keeps the origin of each fragment" {
   first = built((edit out) => {
@@ -37,6 +38,33 @@ test "a line that both stages indent keeps its origins" {
   for line in 0..4 {
     for column in 0..12 {
       if (line, column) != (1, 3) { expect map.origin_at(at(line, column)) is none }
+    }
+  }
+}
+
+// The stage has a source called "a" too, which mustn't be traced twice.
+test "copying a stage and chaining through it comes to the same as appending it" (
+  steps: List<Step>,
+  margin: Margin,
+  starts_line: Bool,
+) {
+  stage = real_output(steps)
+  opening = if starts_line { "(\n" } else { "(" }
+  copied = built((edit out) => out.indented(margin.prefix, (edit body) => {
+    body.add(opening)
+    body.add_copied(stage.text, origin("a", 0, 0, "whole"))
+  }))
+
+  appended = built((edit out) => out.indented(margin.prefix, (edit body) => {
+    body.add(opening)
+    body.append(stage)
+  }))
+
+  expect copied.text == appended.text
+  chained = copied.map.through("a", stage.map)
+  for line, text in copied.text.split_text("\n") {
+    for column in 0..text.utf16_size() + 3 {
+      expect chained.origin_at(at(line, column)) == appended.map.origin_at(at(line, column))
     }
   }
 }

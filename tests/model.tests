@@ -27,6 +27,7 @@ pub data Fragment { letters: List<Letter>, tag: Tag? }
 pub type Step =
   | add(Fragment)
   | add_line(Fragment)
+  | add_copied(List<Letter>, Tag)
   | add_copied_lines(List<Letter>, Tag)
   | space_or_break(next_size: Small, half_width: Small)
   | indented(Margin, List<Step>)
@@ -51,6 +52,7 @@ fn run(edit out: Builder, steps: [Step]) {
     match step {
       :add(fragment) => out.add(fragment.text(), fragment.origin())
       :add_line(fragment) => out.add_line(fragment.text(), fragment.origin())
+      :add_copied(letters, tag) => out.add_copied(text_of(letters), tag.origin())
       :add_copied_lines(letters, tag) => out.add_copied_lines(text_of(letters), tag.origin())
       :space_or_break(size, half) => out.space_or_break("x".repeat(size), 2 * half)
       :indented(margin, inner) => out.indented(margin.prefix, (edit body) => run(edit body, inner))
@@ -87,6 +89,17 @@ fn imitate(edit page: List<Cell>, margin: Str, steps: [Step]) {
       :add(fragment) => place(edit page, margin, cells_of(fragment.text(), fragment.origin()))
       :add_line(fragment) => {
         place(edit page, margin, cells_of(fragment.text(), fragment.origin()) + cells_of("\n"))
+      }
+      :add_copied(letters, tag) => {
+        var current = tag.origin()
+        for letter in letters {
+          place(edit page, margin, [Cell { char: letter.char, origin: current }])
+          current = match letter {
+            :line_feed => origin(current.source, current.line + 1)
+            :astral => origin(current.source, current.line, current.column + 2)
+            else => origin(current.source, current.line, current.column + 1)
+          }
+        }
       }
       :add_copied_lines(letters, tag) => {
         var current = tag.origin()
