@@ -1,7 +1,6 @@
 # Notes
 
 ## Open questions about the spec
-- **Should `add_copied` keep columns?** It maps a whole line to where that line starts. So when it copies an earlier stage's output and the map is chained, the whole line takes the origin of its first character: untagged text gains one, other fragments get the wrong one, and an indented line gets none. That meets rule 3, but a user could expect rules 1 and 2 to hold from end to end, as they do with `append`. The alternative is a segment for each character, which adds about 5 bytes to the encoded map for each.
 - **How long may a source or a name be?** There's no limit, and the package assumes that they're short. Composing and appending read one for each segment, so a 1 MB `data:` URL on 100,000 segments takes many seconds. `decode` copies `sourceRoot` for each source, so a hostile map of 350 KB can take 1.5 GB. The alternatives are a limit, or sharing these texts, which would change `Origin`.
 - **What does "wraps" mean?** It could be putting text around other text, or breaking long lines. The package does both, and only breaks a line between two fragments.
 - **Which encoding?** The spec only says "compact". It's Source Map version 3, which browsers and debuggers read. So lines and columns count from 0, and a column is a UTF-16 code unit.
@@ -9,18 +8,20 @@
 - **What ends a line?** Only LF does, so CR LF works too. JavaScript also ends a line at a lone CR, U+2028 and U+2029, and most other languages don't. A generator of JavaScript should escape those, or an engine will report each later line one too far down. Nor is the text after a lone CR indented, even at the start of a line, so an indent of "// " doesn't comment it out.
 
 ## Rules that must always hold
-1. Every character of a tagged fragment maps back to that fragment's origin, however it's later indented, nested or wrapped.
+1. Every character of a tagged fragment maps back to that fragment's origin, and every one given to `add_copied` to its own place in the source, however it's later indented, nested or wrapped.
 2. Untagged text maps to nothing, and never inherits a neighbor's origin. That includes the indentation that the builder adds.
 3. Looking up through a composed map gives the same answer as looking up through each stage in turn.
 4. The two directions agree: looking up a source position finds all the output that maps back to it, and nothing else.
 5. An encoded map gives the same answers as the map that it came from, whoever reads it.
 6. The text is my fragments, in order, with nothing added but the indentation and the breaks that I asked for.
+7. If I copy a stage's whole output with `add_copied`, from its line 0 and column 0, and chain through that stage's map, each copied character has the origin that `append` would have given it, under any indentation.
 
 ## Other rules
 - A line break belongs to the fragment that it's in, and so does any column past it. Nothing maps past the end of a built text, and an empty fragment tags nothing.
 - A line that starts with a CR counts as empty, and isn't indented.
 - Neighbors on a line that have the same origin are one span.
-- `add_copied` gives its origin's name to the first line only.
+- `add_copied` counts the first line's columns on from its start, and a later line's from 0. The builder's indentation shifts none of them. A CR or an LF has its own position. Both columns of a two-column character map to where it starts, so no output comes from its second.
+- `add_copied` gives its start's name to the first character only, and `add_copied_lines` to the first line only.
 - `space_or_break` breaks with an LF, and counts a tab as one column.
 - A composed origin has the earlier stage's name, even if that stage gave none. If that stage maps the place to nothing, so does the composed map.
 - Sources are compared by their exact spelling. Chaining through a source that the map doesn't have changes nothing, since a stage may use none of an input.

@@ -32,7 +32,8 @@ fn main() {
 |-|-|
 | `add(fragment, origin)` | Appends text, all of which maps to the origin. With no origin, it maps to nothing. |
 | `add_line(fragment, origin)` | The same, and then an untagged line break. |
-| `add_copied(text, start)` | Appends text that's unchanged from a source, so that each line maps to its own line there. |
+| `add_copied(text, start)` | Appends text that's unchanged from `start` in a source, so that each character maps to its own line and column there. |
+| `add_copied_lines(text, start)` | The same text, but all of a line maps to where that line's copy starts in the source. |
 | `append(output)` | Appends a text that already has a map, and keeps its origins. |
 | `indented(indent, body)` | Indents each line that `body` starts, apart from empty ones. That includes lines inside a string literal. |
 | `space_or_break(next, line_width)` | Appends a space, or a line break if `next` wouldn't fit. |
@@ -53,13 +54,17 @@ fn main() {
 | `encode(file)` | The map as JSON. |
 | `SourceMap.decode(json)` | A map that this package or another tool wrote, or fails with a `DecodeError`. It doesn't keep `sourcesContent`, and refuses an index map. |
 
-**To include text that already has a map, use `append`.** `add_copied` maps a whole line to where it starts, so after `through`, all of that line would have the origin of its first character.
+**Which way to include a text**
+- Use `append` if you have its map and want its origins now. That costs a segment for each of its own.
+- Use `add_copied` if columns matter, or if you'll chain through the stage that wrote it. Each character costs about as much time and memory as a fragment, and about five bytes of encoded map.
+- Use `add_copied_lines` for a large file where the line is enough. It has those costs once for each line. **Chaining gives all of such a line the origin of its first character,** so a line that the earlier stage indented traces to nothing.
 
-Lookups are binary searches. With a million tagged fragments, building, indenting, composing and decoding each take under a second. `append` and an Output's methods copy, so for deep nesting, pass one Builder down. Time and memory also grow with the length of sources and names, which has no limit, so a hostile map can cost far more than its size (see NOTES.md).
+Lookups are binary searches. With a million tagged fragments or copied characters, building, indenting, composing and decoding each take under a second. `append` and an Output's methods copy, so for deep nesting, pass one Builder down. Time and memory also grow with the length of sources and names, which has no limit, so a hostile map can cost far more than its size (see NOTES.md).
 
 ## What's proved
 **Building**
-- Each character given to `add` or `add_line` maps to its fragment's origin, or to nothing if it has none. Each one given to `add_copied` maps to its own line in the source, at the column where the copy of that line starts.
+- Each character given to `add` or `add_line` maps to its fragment's origin, or to nothing if it has none.
+- Each one given to `add_copied` maps to its own line and column in the source, and only the first has the name. Each one given to `add_copied_lines` maps to its own line, at the column where the copy of that line starts.
 - `append`, and an Output's `indented` and `wrapped`, keep every character's origin.
 - Those calls write their text in order, with only the indentation added, and that maps to nothing.
 - `space_or_break` adds one untagged space if the next fragment's first line would fit, and otherwise one untagged line break. It adds nothing at the start of a line.
@@ -70,6 +75,7 @@ These proofs are about the position where a character starts. They share the cod
 
 **Looking up**
 - At every position, a composed map gives the same answer as its stages in turn.
+- If you copy a stage's whole output with `add_copied`, from line 0 and column 0, and chain it with `through`, each character has the origin that `append` would have given it. That's proved in proved.stet, after any earlier text and under any indentation.
 - `spans_from` and `spans_from_line` cover exactly the positions that `origin_at` maps to that place or line. The spans go by their column in the source, and then by the output's order.
 
 **Encoding and decoding.** These proofs compare the code with standard.stet, which is a plain reader of the format that calls none of the package's code.
@@ -84,6 +90,6 @@ All the proofs are about calls that return.
 - Which `DecodeError` a bad map gets, and its offset.
 - The origin of a character's second column, and of the columns past a line break.
 - That neighbors with the same origin are one span, and that an encoded map is compact.
-- Speed, by a million fragments in test/large.stet, and by many small calls beside a large map in test/repeated.stet.
+- Speed, by a million fragments and a million copied characters in test/large.stet, and by many small calls beside a large map in test/repeated.stet.
 
-Checked at run time, by a panic: that an indent has no LF, and that `add_copied` doesn't count past line 2^56.
+Checked at run time, by a panic: that an indent has no LF, and that a copy doesn't count past line or column 2^56.

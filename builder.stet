@@ -2,7 +2,7 @@
 
 import ./cells {
   Cell, cell, cells_of, characters_advance, copied, copied_lines, copying_a_run, end_after_run,
-  end_of, end_on_same_line, is_run, margin, placed, placing_a_run, placing_in_parts,
+  end_of, end_on_same_line, is_run, margin, place_after, placed, placing_a_run, placing_in_parts,
   placing_keeps_tags, placing_plainly, separator, stamped, tagged,
 }
 import ./maps { SourceMap }
@@ -65,11 +65,33 @@ pub fn Builder.add_line(edit self, fragment: Str = "", origin: Origin? = none) {
   @add("\n")
 }
 
-// Appends text that was copied unchanged from `start` in a source.
+// Appends text that was copied unchanged from `start` in a source. Each character maps to its own
+// line and column there, and only the first has the name.
 pub fn Builder.add_copied(edit self, text: Str, start: Origin) {
   claim @cells() == placed((old self).cells(), @indentation, copied(text, start))
 
-  @add_copied_lines(text, start)
+  spec (page, cells) = (@cells(), copied(text, start))
+  var done = 0, position = Position { line: 0, column: 0 }
+  while done < text.size {
+    // The position is in the copied text, so the builder's indentation doesn't count.
+    invariant 0 <= done <= text.size and position == end_of(text.bytes[..done])
+    invariant @cells() == placed(page, @indentation, cells[..done])
+
+    character = first_columns(text[done..], 1)
+    if done == 0 {
+      @add_run(character, start)
+    } else {
+      column = if position.line == 0 { start.column + position.column } else { position.column }
+      @add_run(character, Origin { source: start.source, line: start.line + position.line, column })
+    }
+
+    prove stamped(character, place_after(start, text.bytes[..done]))
+      == cells[done..done + character.size]
+    proof placing_in_parts(page, @indentation, cells, done, done + character.size)
+    proof end_after_run(text, done, done + character.size)
+    position = position.after(character)
+    done += character.size
+  }
 }
 
 // Appends copied text with one segment for each line. All of its first line maps to `start`, and

@@ -7,6 +7,7 @@ const fragment_count = 1_000_000
 const source_count = 1000
 
 data WrongAnswer { fragment: Int }
+data TooLarge { bytes: Int }
 
 fn origin_of(n: Size) -> Origin {
   Origin {
@@ -51,6 +52,20 @@ fn check_copying_lines() {
   if found?.line != last { fail WrongAnswer { fragment: last } }
 }
 
+// Copies a million characters, in lines of this length.
+fn check_copying(per_line: Size) -> SourceMap {
+  var out = Builder()
+  line = "x".repeat(per_line - 1) + "\n"
+  out.add_copied(line.repeat(fragment_count / per_line), Origin { source: "s", line: 0, column: 0 })
+  map = out.finish().map
+  last = Position { line: fragment_count / per_line - 1, column: per_line - 2 }
+  if map.origin_at(last) != Origin { source: "s", line: last.line, column: last.column } {
+    fail WrongAnswer { fragment: fragment_count - 2 }
+  }
+
+  map
+}
+
 fn timed<R: Owned, E>(label: Str, work: fn() -> R fails E) -> R fails E {
   start = Clock.monotonic()
   value = work()
@@ -61,6 +76,13 @@ fn timed<R: Owned, E>(label: Str, work: fn() -> R fails E) -> R fails E {
 fn main() {
   Console.print("{fragment_count} copied lines")
   timed("copy", check_copying_lines)
+
+  for per_line in [40, fragment_count] {
+    Console.print("{per_line} copied characters to a line")
+    copied = timed("copy", () => check_copying(per_line))
+    bytes = timed("encode", () => copied.encode()).size
+    if bytes >= 5_500_000 { fail TooLarge { bytes } }
+  }
 
   for per_line in [10, fragment_count] {
     Console.print("{per_line} fragments to a line")

@@ -114,3 +114,20 @@ test "copying by lines gives the same text, and one origin to each line" {
   expect output.map.origin_at(at(1, 0)) == origin("s", 6, 0)
   expect output.map.origin_at(at(2, 2)) == origin("s", 7, 0)
 }
+
+test "copying nothing adds nothing, not even indentation" {
+  output = built((edit out) => out.indented("  ", (edit body) => body.add_copied("", origin("s"))))
+  expect output.text == "" and output.map.origin_at(at(0, 0)) is none
+}
+
+test "a copy can end at the largest line or column" {
+  largest = Size.largest()
+  map = built((edit out) => out.add_copied("a\nb\n", origin("s", largest - 1, largest - 1))).map
+  expect map.origin_at(at(0, 1)) == origin("s", largest - 1, largest)
+  expect map.origin_at(at(1, 1)) == origin("s", largest, 1)
+}
+
+test "only an LF starts a new line of a copy" {
+  map = built((edit out) => out.add_copied("a\r\u{2028}\u{2029}b", origin("s", 2, 0))).map
+  expect map.origin_at(at(0, 4)) == origin("s", 2, 4)
+}
