@@ -64,6 +64,28 @@ test "a root's own slash isn't doubled" {
   expect map.origin_at(at(0, 0)) == origin("src/a")
 }
 
+fn with_root(root: Str, fields: Str = `"version":3,"sources":["a"],"mappings":"AAAA"`) -> Text {
+  "\{\"sourceRoot\":\"{root}\",{fields}}"
+}
+
+fn is_refused(encoded: Str) -> Bool {
+  _ = SourceMap.decode(encoded) catch _ { return true }
+  false
+}
+
+test "a root may have 1,024 bytes, counted after its escapes are read" {
+  (written, letter, count) = each(("r", "r", 1024), ("é", "é", 512), (`\u00e9`, "é", 512))
+  map = SourceMap.decode(with_root(written.repeat(count)))
+  expect map.origin_at(at(0, 0)) == origin(letter.repeat(count) + "/a")
+  expect is_refused(with_root(written.repeat(count + 1)))
+}
+
+test "a small map that would put a long root in front of many sources is refused" {
+  sources = List.filled_by(5000, n => "\"{n}\"").join(",")
+  fields = `"version":3,"mappings":"AAAA","sources":[` + sources + "]"
+  expect is_refused(with_root("r".repeat(100_000), fields))
+}
+
 test "the JSON may have escapes, nulls, fields in any order, and any file" {
   file = each(`"out.js"`, "null", "7")
   map = SourceMap.decode(
