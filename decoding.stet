@@ -55,7 +55,16 @@ pub spec fn Document.fields(self) -> Fields {
 
 // A map that has sections keeps its origins there, and `fields` would lose them.
 pub spec fn Document.is_valid(self) -> Bool {
-  @version == 3 and @sections is none and @mappings is not none and @fields().segments() is not none
+  @version == 3
+    and @sections is none
+    and @fields().root.size <= 1024
+    and @mappings is not none
+    and @fields().segments() is not none
+}
+
+// The most text that decoding may keep. A root and its slash add up to 1,025 bytes to each source.
+pub spec fn text_allowed(sources: [Text?], names: [Text]) -> Int {
+  sources.sum(source => 1025 + (source?.size else 0)) + names.sum(name => name.size)
 }
 
 pub fn from_json(encoded: Str) -> Segments fails DecodeError {
@@ -63,6 +72,7 @@ pub fn from_json(encoded: Str) -> Segments fails DecodeError {
   claim succeeds == (json.decode<Document>(encoded) returns document and document.is_valid())
   claim if succeeds and json.decode<Document>(encoded) returns document {
     every position: Position { document.fields().gives(position, result.lookup(position)) }
+      and result.text_size() <= text_allowed(document.sources, document.names)
   }
 
   from_document(json.decode<Document>(encoded) catch problem {
@@ -74,6 +84,10 @@ fn from_document(document: Document) -> Segments {
   claim if succeeds { result.is_closed() }
   claim succeeds == document.is_valid()
   claim if succeeds {
+    result.text_size() <= text_allowed(document.sources, document.names)
+  }
+
+  claim if succeeds {
     every position: Position { document.fields().gives(position, result.lookup(position)) }
   }
 
@@ -83,8 +97,17 @@ fn from_document(document: Document) -> Segments {
 
   var segments = Segments(), sources = List<Size>(), names = List<Size>()
   root = document.source_root else ""
-  for source in document.sources { sources.push(segments.add_source(under(root, source))) }
-  for name in document.names { names.push(segments.add_name(name)) }
+  for at, source in document.sources {
+    invariant segments.text_size() <= text_allowed(document.sources[..at], [])
+
+    sources.push(segments.add_source(under(root, source)))
+  }
+
+  for at, name in document.names {
+    invariant segments.text_size() <= text_allowed(document.sources, document.names[..at])
+
+    names.push(segments.add_name(name))
+  }
 
   // The format lets a line's segments come in any order. The sort is stable, so of two that start
   // together, the later one wins.
@@ -93,6 +116,7 @@ fn from_document(document: Document) -> Segments {
   list.sort_with((a, b) => a.start.is_before(b.start))
   for at, segment in list {
     invariant at > 0 or segments.is_closed()
+    invariant segments.text_size() <= text_allowed(document.sources, document.names)
     invariant translates(document.fields(), sources, names, segments)
     invariant every position: Position {
       document.fields().names_origin(covering(list[..at], position)?.tag, segments.lookup(position))
@@ -121,6 +145,8 @@ fn renumbered(tag: Tag, sources: [Size], names: [Size]) -> Tag {
 }
 
 fn under(root: Str, source: Text?) -> Text {
+  // This runs for every source, even in a map that's refused later.
+  proved require root.size <= 1024
   claim result.bytes == rooted(root, source)
 
   path = source else return ""

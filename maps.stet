@@ -187,6 +187,11 @@ pub fn SourceMap.decode(encoded: Str) -> SourceMap fails decoding.DecodeError {
     every position: Position { document.fields().gives(position, result.lookup(position)) }
   }
 
+  // A small map can't make it keep a lot of text.
+  claim if succeeds and json.decode<decoding.Document>(encoded) returns document {
+    result.segments.text_size() <= decoding.text_allowed(document.sources, document.names)
+  }
+
   SourceMap.of(decoding.from_json(encoded))
 }
 

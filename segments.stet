@@ -17,7 +17,7 @@ pub type Segments {
   claim every segment in @list { is_listed(segment.tag, @sources.size, @names.size) }
 
 pub fn Segments.new() -> Segments {
-  claim result.list.is_empty()
+  claim result.list.is_empty() and result.text_size() == 0
 
   Segments {}
 }
@@ -153,7 +153,7 @@ pub fn Segments.add_name(edit self, name: Str) -> Size { intern(edit @names, nam
 
 fn intern(edit texts: Set<Text>, text: Str) -> Size {
   claim result < texts.size and texts.key_at(result) == text
-  claim texts.size >= old texts.size
+  claim texts.size >= old texts.size and size_of(texts) <= size_of(old texts) + text.size
   claim every index in 0..old texts.size { texts.key_at(index) == (old texts).key_at(index) }
 
   if texts.position(text) is some(index) { return index }
@@ -209,6 +209,10 @@ pub spec fn has_no_gaps(list: [Segment]) -> Bool {
       or (list[i].start.line == list[i - 1].start.line + 1 and list[i].start.column == 0)
   }
 }
+
+// How many bytes of sources and names it holds.
+pub spec fn Segments.text_size(self) -> Int { size_of(@sources) + size_of(@names) }
+spec fn size_of(texts: Set<Text>) -> Int { texts.keys().sum(text => text.size) }
 
 // Whether the last tag has been ended.
 pub spec fn Segments.is_closed(self) -> Bool { @list.last()?.tag is none }
