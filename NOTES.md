@@ -1,7 +1,7 @@
 # Notes
 
 ## Open questions about the spec
-- **How long may a source or a name be?** There's no limit, and the package assumes that they're short. Composing and appending read one for each segment, so a 1 MB `data:` URL on 100,000 segments takes many seconds. `decode` copies `sourceRoot` for each source, so a hostile map of 350 KB can take 1.5 GB. The alternatives are a limit, or sharing these texts, which would change `Origin`.
+- **How long may a source or a name be?** There's no limit, and the package assumes that they're short. Composing and appending read one for each segment, so a 1 MB `data:` URL on 100,000 segments takes many seconds. The alternatives are a limit, or sharing these texts, which would change `Origin`.
 - **What does "wraps" mean?** It could be putting text around other text, or breaking long lines. The package does both, and only breaks a line between two fragments.
 - **Which encoding?** The spec only says "compact". It's Source Map version 3, which browsers and debuggers read. So lines and columns count from 0, and a column is a UTF-16 code unit.
 - **How large may a position be?** Up to 2^56 is encoded and decoded exactly, but the standard only has 32-bit numbers. So other readers may refuse or misread a line or a column of 2^31 or more, which is an exception to rule 5. `encode` can't fail, so it doesn't refuse one.
@@ -27,4 +27,5 @@
 - Sources are compared by their exact spelling. Chaining through a source that the map doesn't have changes nothing, since a stage may use none of an input.
 - An encoded map ends each tag by the start of the next line, for readers that search back through lines. So encoding a decoded map may add untagged segments, including one on the line after its last tag.
 - In a decoded map, a segment reaches to the next one or the end of its line, and of two that start together the later wins. `sourceRoot` is put in front of each source, apart from a null one, which has an empty name. Half of a surrogate pair in a source or a name is read as U+FFFD.
+- The limit on `sourceRoot` is counted after the JSON's escapes are read, and holds even if there are no sources. A wrong version or an index map is reported before a long root, and missing or bad mappings after it.
 - A map is an index map if it has a list of `sections`, even an empty one, or one beside `mappings`.

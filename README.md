@@ -52,14 +52,14 @@ fn main() {
 | `through(source, earlier)` | This map chained through the one for its input `source`. Other sources stay as they are. |
 | `through_all(stages)` | The same for many inputs in one pass, given a Map from their names to their maps. |
 | `encode(file)` | The map as JSON. |
-| `SourceMap.decode(json)` | A map that this package or another tool wrote, or fails with a `DecodeError`. It doesn't keep `sourcesContent`, and refuses an index map. |
+| `SourceMap.decode(json)` | A map that this package or another tool wrote, or fails with a `DecodeError`. It doesn't keep `sourcesContent`. It refuses an index map, and a `sourceRoot` of more than 1,024 bytes of UTF-8. |
 
 **Which way to include a text**
 - Use `append` if you have its map and want its origins now. That costs a segment for each of its own.
 - Use `add_copied` if columns matter, or if you'll chain through the stage that wrote it. Each character costs about as much time and memory as a fragment, and about five bytes of encoded map.
 - Use `add_copied_lines` for a large file where the line is enough. It has those costs once for each line. **Chaining gives all of such a line the origin of its first character,** so a line that the earlier stage indented traces to nothing.
 
-Lookups are binary searches. With a million tagged fragments or copied characters, building, indenting, composing and decoding each take under a second. `append` and an Output's methods copy, so for deep nesting, pass one Builder down. Time and memory also grow with the length of sources and names, which has no limit, so a hostile map can cost far more than its size (see NOTES.md).
+Lookups are binary searches. With a million tagged fragments or copied characters, building, indenting, composing and decoding each take under a second. `append` and an Output's methods copy, so for deep nesting, pass one Builder down. Time and memory also grow with the length of sources and names, which has no limit. A decoded map keeps a copy of its root for each source.
 
 ## What's proved
 **Building**
@@ -80,7 +80,8 @@ These proofs are about the position where a character starts. They share the cod
 
 **Encoding and decoding.** These proofs compare the code with standard.stet, which is a plain reader of the format that calls none of the package's code.
 - For every map, `encode` writes JSON in which that reader finds the map's own answer at every position, with sources and names spelled exactly. So does a reader that searches back through earlier lines.
-- Once the JSON's fields are read, `decode` accepts just the version 3 maps that have no sections and that the plain reader accepts, and gives its answer at every position. No index or sum can fail while it reads the mappings.
+- Once the JSON's fields are read, `decode` accepts just the version 3 maps that have no sections, whose root has at most 1,024 bytes, and that the plain reader accepts. It gives that reader's answer at every position. No index or sum can fail while it reads the mappings.
+- A decoded map keeps no more text than the JSON's sources and names, and 1,025 bytes for each source. A root that's too long is never put in front of a source.
 
 All the proofs are about calls that return.
 

@@ -13,11 +13,16 @@ import ./standard {
 }
 import ./vlq
 
+// In bytes of UTF-8. Each source gets a copy of the root, so a long one would let a small map fill
+// the memory.
+const max_root_size = 1024
+
 // An offset is where the bad segment starts, in bytes from the beginning of "mappings".
 pub type DecodeError =
   | not_a_map(reason: Text)
   | unsupported_version(Int)
   | has_sections
+  | source_root_too_long(limit: Int)
   | malformed_segment(offset: Int)
   | segment_out_of_range(offset: Int)
 
@@ -27,6 +32,7 @@ DecodeError is Shown {
       :not_a_map(reason) => "this isn't a source map: {reason}"
       :unsupported_version(version) => "the source map has version {version}, and not 3"
       :has_sections => "an index map, which has sections, isn't supported"
+      :source_root_too_long(limit) => "the source map's sourceRoot is longer than {limit} bytes"
       :malformed_segment(offset) => "the segment at byte {offset} of the mappings is malformed"
       :segment_out_of_range(offset) => "the segment at byte {offset} of the mappings has a position or an index that's out of range"
     }
@@ -93,10 +99,11 @@ fn from_document(document: Document) -> Segments {
 
   if document.version != 3 { fail DecodeError.unsupported_version(document.version) }
   if document.sections is not none { fail DecodeError.has_sections }
+  root = document.source_root else ""
+  if root.size > max_root_size { fail DecodeError.source_root_too_long(max_root_size) }
   mappings = document.mappings else fail DecodeError.not_a_map("it has no mappings")
 
   var segments = Segments(), sources = List<Size>(), names = List<Size>()
-  root = document.source_root else ""
   for at, source in document.sources {
     invariant segments.text_size() <= text_allowed(document.sources[..at], [])
 

@@ -68,22 +68,30 @@ fn with_root(root: Str, fields: Str = `"version":3,"sources":["a"],"mappings":"A
   "\{\"sourceRoot\":\"{root}\",{fields}}"
 }
 
-fn is_refused(encoded: Str) -> Bool {
-  _ = SourceMap.decode(encoded) catch _ { return true }
-  false
-}
-
 test "a root may have 1,024 bytes, counted after its escapes are read" {
   (written, letter, count) = each(("r", "r", 1024), ("é", "é", 512), (`\u00e9`, "é", 512))
   map = SourceMap.decode(with_root(written.repeat(count)))
   expect map.origin_at(at(0, 0)) == origin(letter.repeat(count) + "/a")
-  expect is_refused(with_root(written.repeat(count + 1)))
+  expect SourceMap.decode(with_root(written.repeat(count + 1))) fails :source_root_too_long(1024)
 }
 
 test "a small map that would put a long root in front of many sources is refused" {
   sources = List.filled_by(5000, n => "\"{n}\"").join(",")
   fields = `"version":3,"mappings":"AAAA","sources":[` + sources + "]"
-  expect is_refused(with_root("r".repeat(100_000), fields))
+  expect SourceMap.decode(with_root("r".repeat(100_000), fields)) fails :source_root_too_long(1024)
+}
+
+test "a long root is refused even if it has no sources, and before the mappings are read" {
+  fields = `"version":3` + each(`,"sources":[],"mappings":""`, `,"mappings":"!"`, "")
+  expect SourceMap.decode(with_root("r".repeat(1025), fields)) fails :source_root_too_long(1024)
+}
+
+test "a wrong version or an index map is reported before a long root" {
+  root = "r".repeat(1025)
+  expect SourceMap.decode(with_root(root, `"version":2,"mappings":""`)) fails :unsupported_version(
+    2
+  )
+  expect SourceMap.decode(with_root(root, `"version":3,"sections":[]`)) fails :has_sections
 }
 
 test "the JSON may have escapes, nulls, fields in any order, and any file" {
@@ -137,6 +145,7 @@ test "a refusal says what's wrong" {
     == "this isn't a source map: it has no mappings"
   expect "{DecodeError.unsupported_version(2)}" == "the source map has version 2, and not 3"
   expect "{DecodeError.has_sections}".contains("index map")
+  expect "{DecodeError.source_root_too_long(1024)}".contains("sourceRoot is longer than 1024 bytes")
   expect "{DecodeError.malformed_segment(6)}".contains("byte 6 of the mappings is malformed")
   expect "{DecodeError.segment_out_of_range(5)}".contains("byte 5 of the mappings has a position")
 }
