@@ -15,6 +15,7 @@
 5. An encoded map gives the same answers as the map that it came from, whoever reads it.
 6. The text is my fragments, in order, with nothing added but the indentation and the breaks that I asked for.
 7. If I copy a stage's whole output with `add_copied`, from its line 0 and column 0, and chain through that stage's map, each copied character has the origin that `append` would have given it, under any indentation.
+8. Whatever `encode` writes, `decode` accepts, with the same answers.
 
 ## Other rules
 - A line break belongs to the fragment that it's in, and so does any column past it. Nothing maps past the end of a built text, and an empty fragment tags nothing.

@@ -87,7 +87,7 @@ All the proofs are about calls that return.
 
 ## What's only tested
 - That standard.stet is the format that other tools use. The tests have samples that were worked by hand, and a second reader, but no browser or debugger. standard.stet is more lenient than some readers, since it allows empty segments, padded numbers and numbers up to 2^56.
-- That the JSON's fields have the right names, and that `decode` reads the fields that `encode` wrote. That's the one step of a round trip that isn't proved, and it's tested with odd and generated sources and names.
+- That the JSON's fields have the right names, and that `decode` reads the fields that `encode` wrote. That's the one step of a round trip that isn't proved, and it's tested with odd, long and generated sources and names.
 - Which `DecodeError` a bad map gets, and its offset.
 - The origin of a character's second column, and of the columns past a line break.
 - That neighbors with the same origin are one span, and that an encoded map is compact.

@@ -1,5 +1,5 @@
 import sourcemap { DecodeError, Output, SourceMap }
-import ./helpers { at, origin, picture }
+import ./helpers { at, built, origin, picture }
 import ./model { Step, columns_of, model_output, real_output }
 
 fn decoded(mappings: Str) -> SourceMap {
@@ -23,6 +23,26 @@ test "the largest positions survive encoding" {
   map = SourceMap.decode(out.finish().map.encode())
   expect map.origin_at(at(0, 1)) == origin("a") and map.origin_at(at(0, 2)) == far
   expect map.spans_from_line("a", Size.largest()).size == 2
+}
+
+test "a long source and a long name survive encoding" {
+  long = origin("s".repeat(100_000), 0, 0, "n".repeat(100_000))
+  map = SourceMap.decode(built((edit out) => out.add("x", long)).map.encode())
+  expect map.origin_at(at(0, 0)) == long
+}
+
+test "a chained map gives the same answers in both directions once it's decoded" (
+  last: List<Step>,
+  earlier: List<Step>,
+) {
+  map = real_output(last).map.through("a", real_output(earlier).map)
+  again = SourceMap.decode(map.encode())
+  for (position, _) in columns_of(model_output(last)) {
+    expect again.origin_at(position) == map.origin_at(position)
+    known = map.origin_at(position) else continue
+    expect again.spans_from_line(known.source, known.line)
+      == map.spans_from_line(known.source, known.line)
+  }
 }
 
 test "a minifier's map is read" {
@@ -73,6 +93,12 @@ test "a root may have 1,024 bytes, counted after its escapes are read" {
   map = SourceMap.decode(with_root(written.repeat(count)))
   expect map.origin_at(at(0, 0)) == origin(letter.repeat(count) + "/a")
   expect SourceMap.decode(with_root(written.repeat(count + 1))) fails :source_root_too_long(1024)
+}
+
+test "a map with the longest root can be encoded and decoded again" {
+  root = "r".repeat(1024)
+  map = SourceMap.decode(SourceMap.decode(with_root(root)).encode())
+  expect map.origin_at(at(0, 0)) == origin("{root}/a")
 }
 
 test "a small map that would put a long root in front of many sources is refused" {
