@@ -1,23 +1,23 @@
 # Notes
 
 ## Open questions about the spec
-- **How long may a source or a name be?** There's no limit, and the package assumes that they're short. Composing and appending read one for each segment, so a 1 MB `data:` URL on 100,000 segments takes many seconds. The alternatives are a limit, or sharing these texts, which would change `Origin`.
-- **What does "wraps" mean?** It could be putting text around other text, or breaking long lines. The package does both, and only breaks a line between two fragments.
-- **Which encoding?** The spec only says "compact". It's Source Map version 3, which browsers and debuggers read. So lines and columns count from 0, and a column is a UTF-16 code unit.
-- **How large may a position be?** Up to 2^56 is encoded and decoded exactly, but the standard only has 32-bit numbers. So other readers may refuse or misread a line or a column of 2^31 or more, which is an exception to rule 5. `encode` can't fail, so it doesn't refuse one.
-- **What ends a line?** Only LF does, so CR LF works too. JavaScript also ends a line at a lone CR, U+2028 and U+2029, and most other languages don't. A generator of JavaScript should escape those, or an engine will report each later line one too far down. Nor is the text after a lone CR indented, even at the start of a line, so an indent of "// " doesn't comment it out.
+None.
 
 ## Rules that must always hold
 1. Every character of a tagged fragment maps back to that fragment's origin, and every one given to `add_copied` to its own place in the source, however it's later indented, nested or wrapped.
 2. Untagged text maps to nothing, and never inherits a neighbor's origin. That includes the indentation that the builder adds.
 3. Looking up through a composed map gives the same answer as looking up through each stage in turn.
 4. The two directions agree: looking up a source position finds all the output that maps back to it, and nothing else.
-5. An encoded map gives the same answers as the map that it came from, whoever reads it.
+5. An encoded map gives the same answers as the map that it came from, whoever reads it. The exception is a line or a column of 2^31 or more, which is encoded exactly, though other readers may refuse it.
 6. The text is my fragments, in order, with nothing added but the indentation and the breaks that I asked for.
 7. If I copy a stage's whole output with `add_copied`, from its line 0 and column 0, and chain through that stage's map, each copied character has the origin that `append` would have given it, under any indentation.
 8. Whatever `encode` writes, `decode` accepts, with the same answers.
 
 ## Other rules
+- Sources and names have no length limit.
+- "Wraps" means both putting text around other text and breaking long lines. A line is only broken between two fragments.
+- The encoding is Source Map version 3. Lines and columns count from 0, and a column is a UTF-16 code unit.
+- Only LF ends a line, so CR LF works too. The text after a lone CR isn't indented, even at the start of a line, so an indent of "// " doesn't comment it out.
 - A line break belongs to the fragment that it's in, and so does any column past it. Nothing maps past the end of a built text, and an empty fragment tags nothing.
 - A line that starts with a CR counts as empty, and isn't indented.
 - Neighbors on a line that have the same origin are one span.

@@ -26,7 +26,11 @@ fn main() {
 }
 ```
 
-**Lines and columns count from 0,** so subtract 1 from those in a stack trace. A column is a UTF-16 code unit, and a line ends at an LF. demo/main.stet compiles a file, minifies it, and traces a position back through both stages.
+**Lines and columns count from 0,** so subtract 1 from those in a stack trace. A column is a UTF-16 code unit. A line or a column of 2^31 or more is encoded exactly, but other readers may refuse it.
+
+**Only an LF ends a line.** A lone CR, U+2028 and U+2029 don't, so a generator of JavaScript has to escape them, or an engine's line numbers will run ahead of the map's.
+
+demo/main.stet compiles a file, minifies it, and traces a position back through both stages.
 
 | `Builder` | What it does |
 |-|-|
