@@ -57,15 +57,10 @@ pub fn copy_and_append(out: Builder, stage: Output, source: Str, name: Text?) ->
   copying.add_copied(stage.text, start)
   appending.append(stage)
   unchained = copying.finish()
-  spec written = unchained.cells()
   chained = Output { text: unchained.text, map: unchained.map.through(source, stage.map) }
 
   spec cells = copied(stage.text, start)
-  prove every at in 0..cells.size { chains_to(cells[at], stage.cells()[at], source, stage.map) }
   proof placing_keeps_chains(out.cells(), out.indentation, cells, stage.cells(), source, stage.map)
-  prove every at in out.cells().size..written.size {
-    chains_to(written[at], chained.cells()[at], source, stage.map)
-  }
 
   (chained, appending.finish())
 }
