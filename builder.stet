@@ -68,6 +68,7 @@ pub fn Builder.add_line(edit self, fragment: Str = "", origin: Origin? = none) {
 // Appends text that was copied unchanged from `start` in a source. Each character maps to its own
 // line and column there, and only the first has the name.
 pub fn Builder.add_copied(edit self, text: Str, start: Origin) {
+  require fits_in_source(text, start)
   claim @cells() == placed((old self).cells(), @indentation, copied(text, start))
 
   spec (page, cells) = (@cells(), copied(text, start))
@@ -92,6 +93,20 @@ pub fn Builder.add_copied(edit self, text: Str, start: Origin) {
     position = position.after(character)
     done += character.size
   }
+}
+
+// Whether each line and column that the text takes, from `start` on, is one that an Origin can
+// hold.
+fn fits_in_source(text: Str, start: Origin) -> Bool {
+  last_line = start.line + text.trim_suffix("\n").count("\n")
+  last_column = start.column + width(first_line(text)) - 1
+  max(last_line, last_column) <= Size.largest()
+}
+
+test "a copy fits unless it runs past the largest line or column" {
+  start = Origin { source: "s", line: Size.largest() - 1, column: Size.largest() - 1 }
+  expect fits_in_source(each("", "é\n", "😀", "a\nlonger\n"), start)
+  expect not fits_in_source(each("abc", "\u{fffd}\u{0}\n", "a\n\n\n", "a\nb\nc"), start)
 }
 
 // Appends copied text with one segment for each line. All of its first line maps to `start`, and
