@@ -12,9 +12,12 @@ None.
 6. The text is my fragments, in order, with nothing added but the indentation and the breaks that I asked for.
 7. If I copy a stage's whole output with `add_copied`, from its line 0 and column 0, and chain through that stage's map, each copied character has the origin that `append` would have given it, under any indentation.
 8. Whatever `encode` writes, `decode` accepts, with the same answers.
+9. However I append, indent, wrap, rename or chain, a position keeps the text of the source that it traces to, unless a different text meets it under one name. Then it shows neither, whatever the order.
+10. Encoding and decoding keep every text exactly, and every mark.
+11. A finished map keeps texts and marks only for the sources that some position maps to.
 
 ## Other rules
-- Sources and names have no length limit.
+- Sources, names and texts have no length limit.
 - "Wraps" means both putting text around other text and breaking long lines. A line is only broken between two fragments.
 - The encoding is Source Map version 3. Lines and columns count from 0, and a column is a UTF-16 code unit.
 - Only LF ends a line, so CR LF works too. The text after a lone CR isn't indented, even at the start of a line, so an indent of "// " doesn't comment it out.
@@ -30,3 +33,11 @@ None.
 - In a decoded map, a segment reaches to the next one or the end of its line, and of two that start together the later wins. `sourceRoot` is put in front of each source, apart from a null one, which has an empty name. Half of a surrogate pair in a source or a name is read as U+FFFD.
 - The limit on `sourceRoot` is counted after the JSON's escapes are read, and holds even if there are no sources. A wrong version or an index map is reported before a long root, and missing or bad mappings after it.
 - A map is an index map if it has a list of `sections`, even an empty one, or one beside `mappings`.
+- One name is one source. When sources meet, equal texts are one text, a source with no text takes the other's, and different texts are a clash, which stays one whatever else it meets. The source is ignored if either was. An empty text is a text.
+- Appending, indenting, wrapping and chaining bring the text, clash and mark of just the sources that the result's positions get from that map. Chaining through a source drops that source's own first.
+- A source's line is shown without its LF, or one CR just before that. A text with n LFs has n + 1 lines. Showing a line doesn't get slower as the rest of its text grows, and a map with no texts pays nothing for them.
+- A rule for renaming is called once for each listed source. A decoded map may name sources that no position maps to. Encoding keeps those names, with no text or mark, and renaming drops them, as chaining does.
+- `sourcesContent` has null for no text or a clash, and is left out if there's no text. `ignoreList` ascends, and is left out if there's no mark.
+- Decoding never refuses a map for its `sourcesContent`, `ignoreList` or `x_google_ignoreList`. It skips a field that isn't a list, a text that isn't a string, an entry past the last source and an index that names no source. `x_google_ignoreList` is only read if `ignoreList` is missing or isn't a list.
+- Those three fields are read as JavaScript would: if one is repeated, the last counts, and 2.0 and 2e0 are the index 2, while "2" isn't. Half of a surrogate pair in a text is read as U+FFFD.
+- A decoded map's null sources all have the empty name, so their texts and marks meet.
