@@ -5,6 +5,7 @@ import ./cells {
   end_of, end_on_same_line, is_run, margin, place_after, placed, placing_a_run, placing_in_parts,
   placing_keeps_tags, placing_plainly, separator, stamped, tagged,
 }
+import ./details { Catalog, Details }
 import ./maps { SourceMap }
 import ./positions { Origin, Position, columns_for, width }
 import ./segments { Segments }
@@ -18,6 +19,7 @@ pub type Builder {
   text: Text,
   end: Position,
   segments: Segments,
+  internal readonly catalog: Catalog,
   internal readonly indentation: Indent,
 }
   claim @end == end_of(@text) and @segments.ends_by(@end)
@@ -35,7 +37,13 @@ internal spec fn Output.cells(self) -> [Cell] { cells_of(@text, @map.segments) }
 pub fn Builder.new() -> Builder {
   claim result.cells() == [] and result.indentation == ""
 
-  Builder { text: "", end: Position { line: 0, column: 0 }, segments: Segments(), indentation: "" }
+  Builder {
+    text: "",
+    end: Position { line: 0, column: 0 },
+    segments: Segments(),
+    catalog: Catalog(),
+    indentation: "",
+  }
 }
 
 // Appends a fragment, which may have several lines. All of it maps to `origin`.
@@ -200,6 +208,17 @@ pub fn Builder.indented<E>(edit self, indent: Indent, body: fn(edit Builder) fai
   @indentation = outer
 }
 
+// Gives a source its text, before or after its fragments. A second, different text is a clash.
+pub fn Builder.add_source_text(edit self, source: Str, take text: Text) {
+  @catalog.add(source, Details.of_text(text))
+}
+
+// Marks a source as one that a debugger should skip.
+pub fn Builder.ignore_source(edit self, source: Str) {
+  @catalog.add(source, Details { is_ignored: true })
+}
+
+// The map keeps texts and marks only for the sources that some position maps to.
 pub fn Builder.finish(take self) -> Output {
   claim result.cells() == (old self).cells()
   claim every position: Position {
@@ -212,7 +231,7 @@ pub fn Builder.finish(take self) -> Output {
     if columns_for(@text[at]) > 0 { characters_advance(@text, at) }
   }
 
-  Output { text: @text, map: SourceMap.of(@segments) }
+  Output { text: @text, map: SourceMap.of(@segments, @catalog) }
 }
 
 // Returns this output with all of its lines indented, apart from empty ones.

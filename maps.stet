@@ -1,7 +1,10 @@
 // A finished map, and its lookups.
 
+part sources
+
 import json
 import ./decoding
+import ./details { Catalog, Details }
 import ./encoding
 import ./positions { Origin, Position, Span }
 import ./segments { Segments, covers, tag_has_a_segment, tag_in, tag_is_last_started }
@@ -9,7 +12,11 @@ import ./segments { Segments, covers, tag_has_a_segment, tag_in, tag_is_last_sta
 // A tagged segment, under the place in a source that it came from.
 data Entry { source: Size, position: Position, segment: Size }
 
-pub type SourceMap { internal readonly segments: Segments, by_origin: List<Entry> }
+pub type SourceMap {
+  internal readonly segments: Segments,
+  by_origin: List<Entry>,
+  details: Map<Size, Details>,  // By the source's index in `segments`.
+}
   claim @by_origin.sorted((a, b) => a.is_before(b.source, b.position))
   claim @segments.is_closed()
   claim ties_are_in_output_order(@by_origin)
@@ -35,7 +42,7 @@ spec fn ties_are_in_output_order(entries: [Entry]) -> Bool {
   }
 }
 
-internal fn SourceMap.of(take segments: Segments) -> SourceMap {
+internal fn SourceMap.of(take segments: Segments, catalog: Catalog) -> SourceMap {
   proved require segments.is_closed()
   claim identical(result.segments, old segments)
 
@@ -48,7 +55,9 @@ internal fn SourceMap.of(take segments: Segments) -> SourceMap {
   }
 
   by_origin.sort_with((a, b) => a.is_before(b.source, b.position))
-  SourceMap { segments, by_origin }
+  var map = SourceMap { segments, by_origin, details: Map() }
+  for source, details in catalog.by_name { map.add_details(source, details) }
+  map
 }
 
 fn Entry.is_before(self, source: Size, position: Position) -> Bool {
@@ -154,7 +163,7 @@ fn SourceMap.retagged(self, traced: pure fn(Origin) -> Origin?) -> SourceMap {
     composed.mark(segment.start, origin)
   }
 
-  SourceMap.of(composed)
+  SourceMap.of(composed, Catalog())
 }
 
 // Takes one stage's answer, and looks it up in the stage before.
@@ -192,7 +201,7 @@ pub fn SourceMap.decode(encoded: Str) -> SourceMap fails decoding.DecodeError {
     result.segments.text_size() <= decoding.text_allowed(document.sources, document.names)
   }
 
-  SourceMap.of(decoding.from_json(encoded))
+  SourceMap.of(decoding.from_json(encoded), Catalog())
 }
 
 // Both ends are included.

@@ -14,4 +14,6 @@ pub type Builder = builder.Builder
 pub type Indent = builder.Indent
 pub type Output = builder.Output
 pub type SourceMap = maps.SourceMap
+pub type Source = maps.Source
+pub type SourceText = maps.SourceText
 pub type DecodeError = decoding.DecodeError

@@ -1,4 +1,4 @@
-import sourcemap { Builder, Origin, Output, Position }
+import sourcemap { Builder, Origin, Output, Position, Source, SourceText }
 
 pub fn at(line: Size, column: Size) -> Position { Position { line, column } }
 
@@ -11,6 +11,19 @@ pub fn built(write: fn(edit Builder)) -> Output {
   var out = Builder()
   write(edit out)
   out.finish()
+}
+
+// An output that's "x\n" from the start of this source.
+pub fn from_source(name: Str, text: Str? = none, is_ignored: Bool = false) -> Output {
+  built((edit out) => {
+    out.add("x\n", origin(name))
+    if text is some(known) { out.add_source_text(name, known) }
+    if is_ignored { out.ignore_source(name) }
+  })
+}
+
+pub fn listed(name: Str, text: SourceText = :missing, is_ignored: Bool = false) -> Source {
+  Source { name, text, is_ignored }
 }
 
 // Shows the source of each column of the text, or a dot if it has none. Line breaks are left out.

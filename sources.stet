@@ -1,0 +1,71 @@
+// A finished map's sources, with their texts and marks.
+
+part of maps
+
+// A clash is a source that was given different texts, so neither can be trusted.
+pub type SourceText = missing | known(Text) | clash
+
+// A debugger skips a source that's ignored.
+pub data Source { name: Text, text: SourceText, is_ignored: Bool }
+
+// Lists the sources that some position maps to, ordered by the bytes of their names.
+pub fn SourceMap.sources(self) -> List<Source> {
+  @source_names().sorted().map(name => {
+    details = @details_of(name)
+    text: SourceText = match details.content {
+      :missing => :missing
+      :known(lines) => :known(lines.text)
+      :clash => :clash
+    }
+
+    Source { name, text, is_ignored: details.is_ignored }
+  })
+}
+
+// Returns a map in which this source has this text, or is a clash if it had a different one.
+// Nothing changes unless some position maps to the source.
+pub fn SourceMap.with_source_text(take self, source: Str, take text: Text) -> SourceMap {
+  @add_details(source, Details.of_text(text))
+  self
+}
+
+// Returns a map in which this source is ignored, if some position maps to it.
+pub fn SourceMap.with_source_ignored(take self, source: Str) -> SourceMap {
+  @add_details(source, Details { is_ignored: true })
+  self
+}
+
+// Returns a map with no texts and no clashes, to publish. It keeps the marks.
+pub fn SourceMap.without_texts(take self) -> SourceMap {
+  @details.retain((_, details) => details.is_ignored)
+  for _, edit details in @details { details.content = :missing }
+  self
+}
+
+internal fn SourceMap.details_of(self, source: Str) -> Details {
+  // This is called for each segment, so a map with no details is spared the search for the name.
+  if @details.is_empty() { return Details {} }
+  id = @segments.sources.position(source) else return Details {}
+  @details.get(id) else Details {}
+}
+
+fn SourceMap.add_details(edit self, source: Str, details: Details) {
+  if @segments.sources.position(source) is some(id) and @is_used(id) {
+    @details[id] = @details_of(source).met(details)
+  }
+}
+
+fn SourceMap.source_names(self) -> List<Text> {
+  var names = List<Text>()
+  for id in 0..@segments.sources.size {
+    if @is_used(id) { names.push(@segments.sources.key_at(id)) }
+  }
+
+  names
+}
+
+// A decoded map's table may have sources that no position maps to.
+fn SourceMap.is_used(self, id: Size) -> Bool {
+  first = @by_origin.partition_point(entry => entry.source < id)
+  @by_origin.get(first)?.source == id
+}
