@@ -22,6 +22,14 @@ pub fn SourceMap.sources(self) -> List<Source> {
   })
 }
 
+// Returns the whole line that the output at this position came from, without its line break. That's
+// none if the position is untagged, or if its source has no text or no such line.
+pub fn SourceMap.source_line_at(self, position: Position) -> Text? {
+  origin = try @origin_at(position)
+  :known(lines) = @details_of(origin.source).content else return none
+  lines.line(origin.line)
+}
+
 // Returns a map in which this source has this text, or is a clash if it had a different one.
 // Nothing changes unless some position maps to the source.
 pub fn SourceMap.with_source_text(take self, source: Str, take text: Text) -> SourceMap {

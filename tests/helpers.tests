@@ -1,4 +1,4 @@
-import sourcemap { Builder, Origin, Output, Position, Source, SourceText }
+import sourcemap { Builder, Origin, Output, Position, Source, SourceMap, SourceText }
 
 pub fn at(line: Size, column: Size) -> Position { Position { line, column } }
 
@@ -24,6 +24,11 @@ pub fn from_source(name: Str, text: Str? = none, is_ignored: Bool = false) -> Ou
 
 pub fn listed(name: Str, text: SourceText = :missing, is_ignored: Bool = false) -> Source {
   Source { name, text, is_ignored }
+}
+
+// The original lines for the first columns of the output's first line.
+pub fn shown(map: SourceMap, column_count: Size) -> List<Text?> {
+  List.filled_by(column_count, column => map.source_line_at(at(0, column)))
 }
 
 // Shows the source of each column of the text, or a dot if it has none. Line breaks are left out.
