@@ -153,23 +153,28 @@ pub fn Builder.space_or_break(edit self, next: Str, line_width: Size) {
   @add(if @end.column + needed <= line_width { " " } else { "\n" })
 }
 
-// Appends a text that already has a map, and keeps its origins.
+// Appends a text that already has a map, and keeps its origins. The sources that its characters
+// come from bring their texts and marks.
 pub fn Builder.append(edit self, output: Output) {
   claim @cells() == placed((old self).cells(), @indentation, output.cells())
 
   spec page = @cells()
-  var done = 0, position = Position { line: 0, column: 0 }
+  var done = 0, position = Position { line: 0, column: 0 }, reached = Set<Text>()
   while done < output.text.size {
     // The position is in the appended text, where its own map applies.
     invariant 0 <= done <= output.text.size and position == end_of(output.text.bytes[..done])
 
     run = output.run_at(done, position)
-    @add_run(run, output.map.origin_at(position))
+    origin = output.map.origin_at(position)
+    @add_run(run, origin)
+    if origin is some(known) and output.map.has_details() { reached.add(known.source) }
     proof placing_in_parts(page, @indentation, output.cells(), done, done + run.size)
     proof end_after_run(output.text, done, done + run.size)
     position = position.after(run)
     done += run.size
   }
+
+  for source in reached { @catalog.add(source, output.map.details_of(source)) }
 }
 
 // Returns the text from this offset to the end of its segment or its line.

@@ -50,9 +50,9 @@ pub fn SourceMap.without_texts(take self) -> SourceMap {
   self
 }
 
+internal fn SourceMap.has_details(self) -> Bool { not @details.is_empty() }
+
 internal fn SourceMap.details_of(self, source: Str) -> Details {
-  // This is called for each segment, so a map with no details is spared the search for the name.
-  if @details.is_empty() { return Details {} }
   id = @segments.sources.position(source) else return Details {}
   @details.get(id) else Details {}
 }

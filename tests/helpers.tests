@@ -22,6 +22,10 @@ pub fn from_source(name: Str, text: Str? = none, is_ignored: Bool = false) -> Ou
   })
 }
 
+pub fn joined(outputs: [Output]) -> Output {
+  built((edit out) => for output in outputs { out.append(output) })
+}
+
 pub fn listed(name: Str, text: SourceText = :missing, is_ignored: Bool = false) -> Source {
   Source { name, text, is_ignored }
 }
