@@ -104,7 +104,8 @@ pub fn SourceMap.spans_from_line(self, source: Str, line: Size) -> List<Span> {
 }
 
 // Chains this map through an earlier stage, whose output this map calls `source`. Origins in other
-// sources stay as they are.
+// sources stay as they are. The text and the mark of `source` are dropped, and the earlier stage's
+// sources bring their own.
 pub fn SourceMap.through(self, source: Str, earlier: SourceMap) -> SourceMap {
   claim every position: Position {
     result.lookup(position) == match @lookup(position) {
@@ -115,9 +116,10 @@ pub fn SourceMap.through(self, source: Str, earlier: SourceMap) -> SourceMap {
     }
   }
 
-  @retagged(origin => {
-    if origin.source == source { earlier.origin_at(origin.position()) } else { origin }
-  })
+  @retagged(
+    origin => if origin.source == source { earlier.origin_at(origin.position()) } else { origin },
+    (from, to) => if from == source { earlier.details_of(to) } else { @details_of(from) },
+  )
 }
 
 // Chains this map through the stages that made its sources, each under the name of its output. An
@@ -132,22 +134,32 @@ pub fn SourceMap.through_all(self, stages: Map<Text, SourceMap>) -> SourceMap {
     if @lookup(position) is none { result.lookup(position) is none }
   }
 
-  @retagged(origin => {
-    if stages.get(origin.source) is some(earlier) {
-      earlier.origin_at(origin.position())
-    } else {
-      origin
-    }
-  })
+  @retagged(
+    origin => {
+      if stages.get(origin.source) is some(earlier) {
+        earlier.origin_at(origin.position())
+      } else {
+        origin
+      }
+    },
+    (from, to) => {
+      if stages.get(from) is some(earlier) { earlier.details_of(to) } else { @details_of(from) }
+    },
+  )
 }
 
-// Returns a map in which each origin is replaced by the one that `traced` gives for it.
-fn SourceMap.retagged(self, traced: pure fn(Origin) -> Origin?) -> SourceMap {
+// Returns a map in which each origin is replaced by the one that `traced` gives for it. Where
+// that leads from one source to another, `brought` gives the details that the second one gets.
+fn SourceMap.retagged(
+  self,
+  traced: pure fn(Origin) -> Origin?,
+  brought: pure fn(Str, Str) -> Details,
+) -> SourceMap {
   claim every position: Position {
     result.lookup(position) == if @lookup(position) is some(origin) { traced(origin) } else { none }
   }
 
-  var composed = Segments()
+  var composed = Segments(), catalog = Catalog(), seen = Set<(Size, Text)>()
   for at, segment in @segments.list {
     invariant if @segments.list[..at].last()?.tag is none { composed.is_closed() }
     invariant every position: Position {
@@ -161,9 +173,17 @@ fn SourceMap.retagged(self, traced: pure fn(Origin) -> Origin?) -> SourceMap {
 
     origin: Origin? = if segment.tag is some(tag) { traced(@segments.origin_of(tag)) } else { none }
     composed.mark(segment.start, origin)
+
+    // Meeting may compare two long texts, so it's done once for each pair of sources.
+    if segment.tag is some(tag) and origin is some(found) {
+      details = brought(@segments.sources.key_at(tag.source), found.source)
+      if not details.is_blank() and seen.add((tag.source, found.source)) {
+        catalog.add(found.source, details)
+      }
+    }
   }
 
-  SourceMap.of(composed, Catalog())
+  SourceMap.of(composed, catalog)
 }
 
 // Takes one stage's answer, and looks it up in the stage before.

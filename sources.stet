@@ -53,6 +53,8 @@ pub fn SourceMap.without_texts(take self) -> SourceMap {
 internal fn SourceMap.has_details(self) -> Bool { not @details.is_empty() }
 
 internal fn SourceMap.details_of(self, source: Str) -> Details {
+  // Chaining calls this for each segment, so a map with no details skips the search for the name.
+  if not @has_details() { return Details {} }
   id = @segments.sources.position(source) else return Details {}
   @details.get(id) else Details {}
 }
