@@ -50,6 +50,17 @@ pub fn SourceMap.without_texts(take self) -> SourceMap {
   self
 }
 
+// Returns a map whose sources have the names that `rule` gives, which is called once for each.
+// Texts and marks go with their sources, and those that get the same name meet.
+pub fn SourceMap.with_sources_renamed(self, rule: fn(Str) -> Text) -> SourceMap {
+  var new_names = Map<Text, Text>()
+  for source in @source_names() { new_names[source] = rule(source) }
+  @retagged(
+    origin => Origin { ..origin, source: new_names[origin.source] },
+    (from, _) => @details_of(from),
+  )
+}
+
 internal fn SourceMap.has_details(self) -> Bool { not @details.is_empty() }
 
 internal fn SourceMap.details_of(self, source: Str) -> Details {
