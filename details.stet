@@ -13,6 +13,11 @@ pub fn Details.of_text(take text: Text) -> Details {
 
 pub fn Details.is_blank(self) -> Bool { @content is :missing and not @is_ignored }
 
+// A clash has no text to show.
+pub fn Details.text(self) -> Text? {
+  if @content is :known(lines) { lines.text } else { none }
+}
+
 // Returns what's known once the two are one source.
 pub fn Details.met(self, other: Details) -> Details {
   content: Content = match (@content, other.content) {

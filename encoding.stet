@@ -5,6 +5,7 @@ part proofs/encoding
 must only panic explicitly
 
 import json { Json }
+import ./details { Details }
 import ./positions { Position }
 import ./segments { Segment, Segments, Tag, has_no_gaps, is_ascending, tag_in }
 import ./standard {
@@ -13,13 +14,18 @@ import ./standard {
 }
 import ./vlq
 
-pub data Document is Json {
+// A field that's none is left out.
+pub data Document {
   version: Int,
   file: Text?,
   sources: List<Text>,
+  sources_content: List<Text?>?,
   names: List<Text>,
   mappings: Text,
+  ignore_list: List<Size>?,
 }
+
+pub Document is Json { casing = :camel }
 
 pub spec fn Document.fields(self) -> Fields {
   Fields {
@@ -30,7 +36,8 @@ pub spec fn Document.fields(self) -> Fields {
   }
 }
 
-pub fn to_json(segments: Segments, file: Str?) -> Text {
+// `details` goes by each source's index in the table.
+pub fn to_json(segments: Segments, details: Map<Size, Details>, file: Str?) -> Text {
   proved require segments.is_closed()
   claim any document: Document {
     json.spells(result, document)
@@ -56,9 +63,25 @@ pub fn to_json(segments: Segments, file: Str?) -> Text {
     version: 3,
     file,
     sources: segments.sources.keys(),
+    sources_content: sources_content(details, segments.sources.size),
     names: segments.names.keys(),
     mappings: mappings(segments),
+    ignore_list: ignore_list(details, segments.sources.size),
   })
+}
+
+fn sources_content(details: Map<Size, Details>, source_count: Size) -> List<Text?>? {
+  if not details.any((_, each) => each.content is :known(_)) { return none }
+  List.filled_by(source_count, index => (try details.get(index)).text())
+}
+
+fn ignore_list(details: Map<Size, Details>, source_count: Size) -> List<Size>? {
+  var ignored = List<Size>()
+  for index in 0..source_count {
+    if details.get(index)?.is_ignored == true { ignored.push(index) }
+  }
+
+  if ignored.is_empty() { none } else { ignored }
 }
 
 // Each number is written as its difference from the last one of its kind.

@@ -205,7 +205,7 @@ pub fn SourceMap.encode(self, file: Str? = none) -> Text {
       and every position: Position { document.fields().suits_searching_back(position) }
   }
 
-  encoding.to_json(@segments, file)
+  encoding.to_json(@segments, @details, file)
 }
 
 // Reads Source Map version 3 JSON. It keeps the positions, sources and names, and no other field.

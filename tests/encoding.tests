@@ -1,6 +1,6 @@
 import json
 import sourcemap { Builder, Origin, Position, SourceMap }
-import ./helpers { at, built, origin }
+import ./helpers { at, built, from_source, joined, origin }
 import ./model { Small, Step, columns_of, model_output, real_output }
 
 fn mappings(write: fn(edit Builder)) -> Text {
@@ -39,6 +39,42 @@ test "a tag is closed on the next line, for readers that search back through lin
   })
 
   expect encoded == "AAAA;A;"
+}
+
+test "each source has an entry for its text, and the ignored ones are listed in order" {
+  output = built((edit out) => {
+    for name in ["d", "unused", "b"] { out.ignore_source(name) }
+    for name in ["a", "b", "c", "d"] { out.add("x", origin(name)) }
+    for (name, text) in [("d", ""), ("c", "C"), ("c", "clash"), ("a", "A\n"), ("unused", "U")] {
+      out.add_source_text(name, text)
+    }
+  })
+
+  expect output.map.encode()
+    == `{"version":3,"sources":["a","b","c","d"],"sourcesContent":["A\n",null,null,""],`
+      + `"names":[],"mappings":"AAAA,CCAA,CCAA,CCAA,C;","ignoreList":[1,3]}`
+}
+
+test "a map with no text to show and no mark is encoded as a bare one is" {
+  bare = joined([from_source("a"), from_source("a")]).map
+  clashing = joined([from_source("a", "A"), from_source("a", "B")]).map
+  map = each(
+    clashing,
+    bare.with_source_text("a", "A").without_texts(),
+    bare.with_source_text("unused", "U").with_source_ignored("unused"),
+  )
+
+  expect map.encode() == `{"version":3,"sources":["a"],"names":[],"mappings":"AAAA;AAAA;A;"}`
+}
+
+test "a source that's named and never mapped to is encoded with no text and no mark" {
+  map = SourceMap.decode(`{"version":3,"sources":["unused","a"],"mappings":"ACAA"}`)
+  encoded = map.with_source_text("unused", "U")
+    .with_source_ignored("unused")
+    .with_source_text("a", "A")
+    .encode()
+  expect encoded.contains(`"sources":["unused","a"],"sourcesContent":[null,"A"]`)
+  expect not encoded.contains("ignoreList")
 }
 
 // A plain reader, written from the format's description. It shares nothing with the package's.

@@ -12,6 +12,7 @@ fn three_indexes(texts: [Text?]) -> SourceMap {
 test "different texts under one name are a clash, in any order" {
   map = three_indexes(["A", "B", "A"])
   expect map.sources() == [listed("index.ts", :clash)]
+  expect not map.encode().contains("sourcesContent")
   for line in 0..3 {
     expect map.origin_at(at(line, 0)) == origin("index.ts")
     expect map.source_line_at(at(line, 0)) is none

@@ -26,6 +26,12 @@ test "a position shows its origin's line, if the text has one" {
   expect bill().sources() == [listed("bill.calc", :known("net = 1\r\ntotal = net\n"))]
 }
 
+test "an unused source's text and mark aren't shipped" {
+  expect bill().encode()
+    == `{"version":3,"sources":["bill.calc"],"sourcesContent":["net = 1\r\ntotal = net\n"],`
+      + `"names":[],"mappings":"EAAA,CACA,CACA,CACA,C;"}`
+}
+
 test "only an LF ends a line, and only a CR just before it is left out" {
   expect lines_shown("", 2) == ["", none]
   expect lines_shown("\n\r\n", 4) == ["", "", "", none]
