@@ -6,6 +6,8 @@ part proofs/decoding
 must only panic explicitly
 
 import json { Json }
+import ./details { Catalog }
+import ./extras { Extras, read_extras }
 import ./positions { Position }
 import ./segments { Segment, Segments, Tag, tag_in }
 import ./standard {
@@ -73,17 +75,36 @@ pub spec fn text_allowed(sources: [Text?], names: [Text]) -> Int {
   sources.sum(source => 1025 + (source?.size else 0)) + names.sum(name => name.size)
 }
 
-pub fn from_json(encoded: Str) -> Segments fails DecodeError {
-  claim if succeeds { result.is_closed() }
+pub data Decoded { segments: Segments, catalog: Catalog }
+
+pub fn from_json(encoded: Str) -> Decoded fails DecodeError {
+  claim if succeeds { result.segments.is_closed() }
   claim succeeds == (json.decode<Document>(encoded) returns document and document.is_valid())
   claim if succeeds and json.decode<Document>(encoded) returns document {
-    every position: Position { document.fields().gives(position, result.lookup(position)) }
-      and result.text_size() <= text_allowed(document.sources, document.names)
+    every position: Position {
+      document.fields().gives(position, result.segments.lookup(position))
+    } and result.segments.text_size() <= text_allowed(document.sources, document.names)
   }
 
-  from_document(json.decode<Document>(encoded) catch problem {
+  document = json.decode<Document>(encoded) catch problem {
     fail DecodeError.not_a_map("{problem}")
-  })
+  }
+
+  segments = from_document(document)
+  Decoded { segments, catalog: catalog_of(document, read_extras(encoded)) }
+}
+
+fn catalog_of(document: Document, extras: Extras) -> Catalog {
+  proved require document.fields().root.size <= 1024
+
+  root = document.source_root else ""
+  var catalog = Catalog()
+  for at, source in document.sources {
+    details = extras.details_at(at)
+    if not details.is_blank() { catalog.add(under(root, source), details) }
+  }
+
+  catalog
 }
 
 fn from_document(document: Document) -> Segments {

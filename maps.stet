@@ -208,7 +208,8 @@ pub fn SourceMap.encode(self, file: Str? = none) -> Text {
   encoding.to_json(@segments, @details, file)
 }
 
-// Reads Source Map version 3 JSON. It keeps the positions, sources and names, and no other field.
+// Reads Source Map version 3 JSON. It keeps the positions, sources, names, texts and marks, and no
+// other field.
 pub fn SourceMap.decode(encoded: Str) -> SourceMap fails decoding.DecodeError {
   claim succeeds
     == (json.decode<decoding.Document>(encoded) returns document and document.is_valid())
@@ -221,7 +222,8 @@ pub fn SourceMap.decode(encoded: Str) -> SourceMap fails decoding.DecodeError {
     result.segments.text_size() <= decoding.text_allowed(document.sources, document.names)
   }
 
-  SourceMap.of(decoding.from_json(encoded), Catalog())
+  decoded = decoding.from_json(encoded)
+  SourceMap.of(decoded.segments, decoded.catalog)
 }
 
 // Both ends are included.

@@ -204,7 +204,7 @@ fn expect_to_survive(origins: [Origin?], file: Str? = none) {
 }
 
 // Texts that a writer or a reader might drop, tidy, merge or escape wrongly.
-const odd_texts: List<Text> = [
+pub const odd_texts: List<Text> = [
   "",
   "a",
   "A",
