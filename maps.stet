@@ -6,6 +6,7 @@ import json
 import ./decoding
 import ./details { Catalog, Details }
 import ./encoding
+import ./lines { line_in }
 import ./positions { Origin, Position, Span }
 import ./segments { Segments, covers, tag_has_a_segment, tag_in, tag_is_last_started }
 

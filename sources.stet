@@ -25,9 +25,18 @@ pub fn SourceMap.sources(self) -> List<Source> {
 // Returns the whole line that the output at this position came from, without its line break. That's
 // none if the position is untagged, or if its source has no text or no such line.
 pub fn SourceMap.source_line_at(self, position: Position) -> Text? {
+  claim result?.bytes == @original_line(position)
+
   origin = try @origin_at(position)
   :known(lines) = @details_of(origin.source).content else return none
   lines.line(origin.line)
+}
+
+// What `source_line_at` returns, for claims to use.
+pub spec fn SourceMap.original_line(self, position: Position) -> [u8]? {
+  origin = try @lookup(position)
+  :known(lines) = @details_of(origin.source).content else return none
+  line_in(lines.text, origin.line)
 }
 
 // Returns a map in which this source has this text, or is a clash if it had a different one.
