@@ -28,6 +28,9 @@ pub type Builder {
   // What's been written keeps its text and its origins. A body can put another builder in this
   // one's place, so `indented` has its own law, in proved.stet.
   claim every pub method except [indented] { (old self).cells().is_prefix_of(@cells()) }
+  claim every pub method except [indented, append, add_source_text, ignore_source] {
+    identical(@catalog, old @catalog)
+  }
 
 // The claims describe a builder or an output as its bytes, each with the origin that a lookup
 // gives.
@@ -35,7 +38,7 @@ internal spec fn Builder.cells(self) -> [Cell] { cells_of(@text, @segments) }
 internal spec fn Output.cells(self) -> [Cell] { cells_of(@text, @map.segments) }
 
 pub fn Builder.new() -> Builder {
-  claim result.cells() == [] and result.indentation == ""
+  claim result.cells() == [] and result.indentation == "" and result.catalog.by_name.is_empty()
 
   Builder {
     text: "",
@@ -215,17 +218,24 @@ pub fn Builder.indented<E>(edit self, indent: Indent, body: fn(edit Builder) fai
 
 // Gives a source its text, before or after its fragments. A second, different text is a clash.
 pub fn Builder.add_source_text(edit self, source: Str, take text: Text) {
+  claim @catalog.is_with(old @catalog, source, Details.of_text(old text))
+  claim @cells() == (old self).cells()
+
   @catalog.add(source, Details.of_text(text))
 }
 
 // Marks a source as one that a debugger should skip.
 pub fn Builder.ignore_source(edit self, source: Str) {
+  claim @catalog.is_with(old @catalog, source, Details { is_ignored: true })
+  claim @cells() == (old self).cells()
+
   @catalog.add(source, Details { is_ignored: true })
 }
 
 // The map keeps texts and marks only for the sources that some position maps to.
 pub fn Builder.finish(take self) -> Output {
   claim result.cells() == (old self).cells()
+  claim result.map.keeps_from(old @catalog)
   claim every position: Position {
     if not position.is_before(end_of(result.text)) { result.map.lookup(position) is none }
   }

@@ -8,6 +8,8 @@ pub type Content = missing | known(Frozen<Lines>) | clash
 pub data Details { content: Content = :missing, is_ignored: Bool = false }
 
 pub fn Details.of_text(take text: Text) -> Details {
+  claim result.text() == old text and not result.is_ignored
+
   Details { content: :known(Frozen.of(Lines(text))) }
 }
 
@@ -20,6 +22,11 @@ pub fn Details.text(self) -> Text? {
 
 // Returns what's known once the two are one source.
 pub fn Details.met(self, other: Details) -> Details {
+  spec differ = @text() is some(ours) and other.text() is some(theirs) and ours != theirs
+  claim (result.content is :clash) == (@content is :clash or other.content is :clash or differ)
+  claim result.content is :clash or result.text() == (@text() else other.text())
+  claim result.is_ignored == (@is_ignored or other.is_ignored)
+
   content: Content = match (@content, other.content) {
     (_, :missing) => @content
     (:missing, _) => other.content
@@ -33,13 +40,27 @@ pub fn Details.met(self, other: Details) -> Details {
   Details { content, is_ignored: @is_ignored or other.is_ignored }
 }
 
+pub proof fn meeting_ignores_order(a: Details, b: Details, c: Details) {
+  claim a.met(b) == b.met(a) and a.met(b).met(c) == a.met(b.met(c)) and a.met(a) == a
+}
+
 // The details that have been gathered for a map that isn't finished yet.
 pub type Catalog { pub readonly by_name: Map<Text, Details> = Map() }
 
 pub fn Catalog.new() -> Catalog { Catalog {} }
 
 pub fn Catalog.add(edit self, source: Str, details: Details) {
+  claim @is_with(old self, source, details)
+
   if not details.is_blank() { @by_name[source] = @details_of(source).met(details) }
 }
 
 pub fn Catalog.details_of(self, source: Str) -> Details { @by_name.get(source) else Details {} }
+
+// Whether it only differs from the other catalog in that this source has met `details`.
+pub spec fn Catalog.is_with(self, before: Catalog, source: Str, details: Details) -> Bool {
+  every name: Text {
+    had = before.details_of(name)
+    @details_of(name) == if name == source { had.met(details) } else { had }
+  }
+}

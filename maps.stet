@@ -8,7 +8,9 @@ import ./details { Catalog, Details }
 import ./encoding
 import ./lines { line_in }
 import ./positions { Origin, Position, Span }
-import ./segments { Segments, covers, tag_has_a_segment, tag_in, tag_is_last_started }
+import ./segments {
+  Segments, covers, tag_has_a_segment, tag_in, tag_is_last_started, tagged_sources_are_mapped_to,
+}
 
 // A tagged segment, under the place in a source that it came from.
 data Entry { source: Size, position: Position, segment: Size }
@@ -24,6 +26,11 @@ pub type SourceMap {
   claim every entry in @by_origin { describes(entry, @segments) }
   claim every index, segment in @segments.list {
     segment.tag is none or any entry in @by_origin { entry.segment == index }
+  }
+
+  // An unused file is never shipped.
+  claim every id, _ in @details {
+    id < @segments.sources.size and @segments.maps_to(@segments.sources.key_at(id))
   }
 
 spec fn describes(entry: Entry, segments: Segments) -> Bool {
@@ -46,6 +53,29 @@ spec fn ties_are_in_output_order(entries: [Entry]) -> Bool {
 internal fn SourceMap.of(take segments: Segments, catalog: Catalog) -> SourceMap {
   proved require segments.is_closed()
   claim identical(result.segments, old segments)
+  claim result.keeps_from(catalog)
+
+  var map = SourceMap.without_details(segments)
+  for source, details in catalog.by_name {
+    invariant identical(map.segments, old segments)
+    invariant every name: Text {
+      map.details_of(name)
+        == if map.maps_to(name) and not _rest.has(name) {
+          catalog.details_of(name)
+        } else {
+          Details {}
+        }
+    }
+
+    map.add_details(source, details)
+  }
+
+  map
+}
+
+fn SourceMap.without_details(take segments: Segments) -> SourceMap {
+  proved require segments.is_closed()
+  claim identical(result.segments, old segments) and not result.has_details()
 
   var by_origin = List<Entry>()
   for index, segment in segments.list {
@@ -56,9 +86,7 @@ internal fn SourceMap.of(take segments: Segments, catalog: Catalog) -> SourceMap
   }
 
   by_origin.sort_with((a, b) => a.is_before(b.source, b.position))
-  var map = SourceMap { segments, by_origin, details: Map() }
-  for source, details in catalog.by_name { map.add_details(source, details) }
-  map
+  SourceMap { segments, by_origin, details: Map() }
 }
 
 fn Entry.is_before(self, source: Size, position: Position) -> Bool {

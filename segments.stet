@@ -179,6 +179,13 @@ pub spec fn Segments.lookup(self, position: Position) -> Origin? {
   @resolve(tag_in(@list, position))
 }
 
+// Whether some position maps to this source.
+pub spec fn Segments.maps_to(self, source: Str) -> Bool {
+  any position: Position {
+    @lookup(position) is some(origin) and origin.source == source
+  }
+}
+
 // A position has the tag of the last segment that starts by then, if that's on the same line.
 pub spec fn tag_in(list: [Segment], position: Position) -> Tag? {
   claim result is none or any segment in list { segment.tag == result }
@@ -243,5 +250,16 @@ pub proof fn tag_has_a_segment(list: [Segment], position: Position) {
   require is_ascending(list)
   claim tag_in(list, position) is none or any index in 0..list.size {
     covers(list, index, position) and list[index].tag == tag_in(list, position)
+  }
+}
+
+pub proof fn tagged_sources_are_mapped_to(segments: Segments, id: Size) {
+  require id < segments.sources.size
+  claim segments.maps_to(segments.sources.key_at(id))
+    == any segment in segments.list { segment.tag?.source == id }
+
+  if segments.list.find_where(segment => segment.tag?.source == id) is some(index) {
+    tag_is_last_started(segments.list, segments.list[index].start, index + 1)
+    prove segments.lookup(segments.list[index].start)?.source == segments.sources.key_at(id)
   }
 }

@@ -10,6 +10,17 @@ pub data Source { name: Text, text: SourceText, is_ignored: Bool }
 
 // Lists the sources that some position maps to, ordered by the bytes of their names.
 pub fn SourceMap.sources(self) -> List<Source> {
+  claim every name: Text { result.any(source => source.name == name) == @maps_to(name) }
+  claim every i in 1..result.size { result[i - 1].name < result[i].name }
+  claim every source in result {
+    details = @details_of(source.name)
+    source.is_ignored == details.is_ignored and match source.text {
+      :missing => details.content is :missing
+      :known(text) => details.text() == text
+      :clash => details.content is :clash
+    }
+  }
+
   @source_names().sorted().map(name => {
     details = @details_of(name)
     text: SourceText = match details.content {
@@ -42,18 +53,27 @@ pub spec fn SourceMap.original_line(self, position: Position) -> [u8]? {
 // Returns a map in which this source has this text, or is a clash if it had a different one.
 // Nothing changes unless some position maps to the source.
 pub fn SourceMap.with_source_text(take self, source: Str, take text: Text) -> SourceMap {
+  claim result.is_with(old self, source, Details.of_text(old text))
+
   @add_details(source, Details.of_text(text))
   self
 }
 
 // Returns a map in which this source is ignored, if some position maps to it.
 pub fn SourceMap.with_source_ignored(take self, source: Str) -> SourceMap {
+  claim result.is_with(old self, source, Details { is_ignored: true })
+
   @add_details(source, Details { is_ignored: true })
   self
 }
 
 // Returns a map with no texts and no clashes, to publish. It keeps the marks.
 pub fn SourceMap.without_texts(take self) -> SourceMap {
+  claim identical(result.segments, old @segments)
+  claim every name: Text {
+    result.details_of(name) == Details { is_ignored: (old self).details_of(name).is_ignored }
+  }
+
   @details.retain((_, details) => details.is_ignored)
   for _, edit details in @details { details.content = :missing }
   self
@@ -80,14 +100,25 @@ internal fn SourceMap.details_of(self, source: Str) -> Details {
 }
 
 fn SourceMap.add_details(edit self, source: Str, details: Details) {
+  claim @is_with(old self, source, details)
+
   if @segments.sources.position(source) is some(id) and @is_used(id) {
     @details[id] = @details_of(source).met(details)
   }
 }
 
 fn SourceMap.source_names(self) -> List<Text> {
+  claim every name: Text { result.has(name) == @maps_to(name) }
+  claim every j in 0..result.size {
+    every i in 0..j { result[i] != result[j] }
+  }
+
   var names = List<Text>()
   for id in 0..@segments.sources.size {
+    invariant every name in names {
+      @segments.sources.position(name) is some(earlier) and earlier < id
+    }
+
     if @is_used(id) { names.push(@segments.sources.key_at(id)) }
   }
 
@@ -96,6 +127,29 @@ fn SourceMap.source_names(self) -> List<Text> {
 
 // A decoded map's table may have sources that no position maps to.
 fn SourceMap.is_used(self, id: Size) -> Bool {
+  require id < @segments.sources.size
+  claim result == @maps_to(@segments.sources.key_at(id))
+
+  proof tagged_sources_are_mapped_to(@segments, id)
   first = @by_origin.partition_point(entry => entry.source < id)
   @by_origin.get(first)?.source == id
+}
+
+// What a map's details mean, for the claims.
+
+pub spec fn SourceMap.maps_to(self, source: Str) -> Bool { @segments.maps_to(source) }
+
+// Whether it has the catalog's details for the sources that some position maps to, and no others.
+internal spec fn SourceMap.keeps_from(self, catalog: Catalog) -> Bool {
+  every name: Text {
+    @details_of(name) == if @maps_to(name) { catalog.details_of(name) } else { Details {} }
+  }
+}
+
+// Whether it only differs from the other map in that this source, if it's used, has met `details`.
+internal spec fn SourceMap.is_with(self, before: SourceMap, source: Str, details: Details) -> Bool {
+  identical(@segments, before.segments) and every name: Text {
+    had = before.details_of(name)
+    @details_of(name) == if name == source and @maps_to(name) { had.met(details) } else { had }
+  }
 }
