@@ -1,9 +1,9 @@
 // Joins fragments into a text and its map.
 
 import ./cells {
-  Cell, cell, cells_of, characters_advance, copied, copied_lines, copying_a_run, end_after_run,
-  end_of, end_on_same_line, is_run, margin, place_after, placed, placing_a_run, placing_in_parts,
-  placing_keeps_tags, placing_plainly, separator, stamped, tagged,
+  Cell, any_comes_from, cell, cells_of, characters_advance, copied, copied_lines, copying_a_run,
+  end_after_run, end_of, end_on_same_line, is_run, margin, place_after, placed, placing_a_run,
+  placing_in_parts, placing_keeps_tags, placing_plainly, separator, stamped, tagged,
 }
 import ./details { Catalog, Details }
 import ./maps { SourceMap }
@@ -36,6 +36,11 @@ pub type Builder {
 // gives.
 internal spec fn Builder.cells(self) -> [Cell] { cells_of(@text, @segments) }
 internal spec fn Output.cells(self) -> [Cell] { cells_of(@text, @map.segments) }
+
+// An output only brings the details of a source that one of its characters comes from.
+internal spec fn Output.brings(self, source: Str) -> Details {
+  if any_comes_from(@cells(), source) { @map.details_of(source) } else { Details {} }
+}
 
 pub fn Builder.new() -> Builder {
   claim result.cells() == [] and result.indentation == "" and result.catalog.by_name.is_empty()
@@ -160,12 +165,19 @@ pub fn Builder.space_or_break(edit self, next: Str, line_width: Size) {
 // come from bring their texts and marks.
 pub fn Builder.append(edit self, output: Output) {
   claim @cells() == placed((old self).cells(), @indentation, output.cells())
+  claim every name: Text {
+    @catalog.details_of(name) == (old @catalog).details_of(name).met(output.brings(name))
+  }
 
   spec page = @cells()
   var done = 0, position = Position { line: 0, column: 0 }, reached = Set<Text>()
   while done < output.text.size {
     // The position is in the appended text, where its own map applies.
     invariant 0 <= done <= output.text.size and position == end_of(output.text.bytes[..done])
+    invariant every name: Text {
+      reached.has(name)
+        == (output.map.has_details() and any_comes_from(output.cells()[..done], name))
+    }
 
     run = output.run_at(done, position)
     origin = output.map.origin_at(position)
@@ -236,6 +248,10 @@ pub fn Builder.ignore_source(edit self, source: Str) {
 pub fn Builder.finish(take self) -> Output {
   claim result.cells() == (old self).cells()
   claim result.map.keeps_from(old @catalog)
+  claim every name: Text {
+    if any_comes_from(result.cells(), name) { result.map.maps_to(name) }
+  }
+
   claim every position: Position {
     if not position.is_before(end_of(result.text)) { result.map.lookup(position) is none }
   }
@@ -253,6 +269,7 @@ pub fn Builder.finish(take self) -> Output {
 pub fn Output.indented(self, indent: Indent) -> Output {
   claim result.cells() == placed([], indent, @cells())
   claim tagged(result.cells()) == tagged(@cells())
+  claim every name: Text { result.map.details_of(name) == @brings(name) }
 
   var out = Builder()
   out.indented(indent, (edit body) => body.append(self))
@@ -263,6 +280,7 @@ pub fn Output.indented(self, indent: Indent) -> Output {
 // Returns this output between two fragments, which both map to `origin`.
 pub fn Output.wrapped(self, opening: Str, closing: Str, origin: Origin? = none) -> Output {
   claim result.cells() == stamped(opening, origin) + @cells() + stamped(closing, origin)
+  claim every name: Text { result.map.details_of(name) == @brings(name) }
 
   var out = Builder()
   proof placing_plainly([], stamped(opening, origin))

@@ -113,6 +113,10 @@ pub spec fn is_run(text: [u8]) -> Bool {
 
 pub spec fn tagged(cells: [Cell]) -> [Cell] { cells.filter(each => each.origin is not none) }
 
+pub spec fn any_comes_from(cells: [Cell], source: Str) -> Bool {
+  any each in cells { each.origin is some(origin) and origin.source == source }
+}
+
 // Placing cells loses no tag, moves none to another character, and makes none up.
 pub proof fn placing_keeps_tags(page: [Cell], indentation: [u8], cells: [Cell]) {
   claim tagged(placed(page, indentation, cells)) == tagged(page) + tagged(cells)

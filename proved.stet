@@ -7,8 +7,8 @@ import ./positions { Origin }
 
 pub data BodyFailed {}
 
-// `indented` calls its body once, with the text and the origins so far, and with the indent after
-// the outer indentation. It keeps what the body wrote, and fails just if the body did.
+// `indented` calls its body once, with the text, origins and details so far, and with the indent
+// after the outer indentation. It keeps what the body wrote, and fails just if the body did.
 //
 // A claim on `indented` would only cover this package's closures. This one stands for any body,
 // since it leaves any builder at all, and may fail.
@@ -24,6 +24,8 @@ pub fn indent_any_body(
     and inner.cells() == (old out).cells()
     and inner.indentation.bytes == (old out).indentation.bytes + indent.bytes
   claim out.cells() == left.cells() and out.indentation == (old out).indentation
+  claim given.last() is some(inner) and identical(inner.catalog, (old out).catalog)
+  claim identical(out.catalog, left.catalog)
   claim fails == should_fail
 
   out.indented(indent, (edit body) => {
