@@ -26,6 +26,9 @@ pub fn Details.met(self, other: Details) -> Details {
   claim (result.content is :clash) == (@content is :clash or other.content is :clash or differ)
   claim result.content is :clash or result.text() == (@text() else other.text())
   claim result.is_ignored == (@is_ignored or other.is_ignored)
+  claim every bound: Details {
+    bound.includes(result) == (bound.includes(self) and bound.includes(other))
+  }
 
   content: Content = match (@content, other.content) {
     (_, :missing) => @content
@@ -38,6 +41,12 @@ pub fn Details.met(self, other: Details) -> Details {
   }
 
   Details { content, is_ignored: @is_ignored or other.is_ignored }
+}
+
+// Whether this says all that `other` does. A clash stands for every text at once.
+pub spec fn Details.includes(self, other: Details) -> Bool {
+  (@is_ignored or not other.is_ignored)
+    and (other.content is :missing or @content is :clash or @content == other.content)
 }
 
 pub proof fn meeting_ignores_order(a: Details, b: Details, c: Details) {

@@ -145,6 +145,24 @@ pub fn SourceMap.through(self, source: Str, earlier: SourceMap) -> SourceMap {
     }
   }
 
+  claim result.gathers(position => {
+    if @lookup(position) is some(origin) and origin.source == source {
+      earlier.details_at(origin.position())
+    } else {
+      @details_at(position)
+    }
+  })
+
+  // A line that the earlier stage would show is never swapped for another, and only a clash hides
+  // it.
+  claim every position: Position {
+    if @lookup(position) is some(origin)
+        and origin.source == source
+        and earlier.original_line(origin.position()) is some(line) {
+      result.original_line(position) == line or result.details_at(position).content is :clash
+    }
+  }
+
   @retagged(
     origin => if origin.source == source { earlier.origin_at(origin.position()) } else { origin },
     (from, to) => if from == source { earlier.details_of(to) } else { @details_of(from) },
@@ -157,6 +175,14 @@ pub fn SourceMap.through_all(self, stages: Map<Text, SourceMap>) -> SourceMap {
   claim every position: Position {
     result.lookup(position) == in_turn(@lookup(position), stages)
   }
+
+  claim result.gathers(position => {
+    if @lookup(position) is some(origin) and stages.has(origin.source) {
+      stages[origin.source].details_at(origin.position())
+    } else {
+      @details_at(position)
+    }
+  })
 
   // Composing never makes up an origin for untagged text.
   claim every position: Position {
@@ -188,6 +214,14 @@ fn SourceMap.retagged(
     result.lookup(position) == if @lookup(position) is some(origin) { traced(origin) } else { none }
   }
 
+  claim result.gathers(position => {
+    if @lookup(position) is some(origin) and traced(origin) is some(found) {
+      brought(origin.source, found.source)
+    } else {
+      Details {}
+    }
+  })
+
   var composed = Segments(), catalog = Catalog(), seen = Set<(Size, Text)>()
   for at, segment in @segments.list {
     invariant if @segments.list[..at].last()?.tag is none { composed.is_closed() }
@@ -200,6 +234,21 @@ fn SourceMap.retagged(
         }
     }
 
+    invariant every (id, name) in seen {
+      id < @segments.sources.size
+        and catalog.details_of(name).includes(brought(@segments.sources.key_at(id), name))
+    }
+
+    invariant every name: Text, bound: Details {
+      bound.includes(catalog.details_of(name)) == every done in @segments.list[..at] {
+        if @segments.resolve(done.tag) is some(origin)
+            and traced(origin) is some(found)
+            and found.source == name {
+          bound.includes(brought(origin.source, name))
+        }
+      }
+    }
+
     origin: Origin? = if segment.tag is some(tag) { traced(@segments.origin_of(tag)) } else { none }
     composed.mark(segment.start, origin)
 
@@ -210,6 +259,12 @@ fn SourceMap.retagged(
         catalog.add(found.source, details)
       }
     }
+  }
+
+  prove every at, segment in @segments.list {
+    tag_in(@segments.list, segment.start) == segment.tag
+  } by {
+    tag_is_last_started(@segments.list, segment.start, at + 1)
   }
 
   SourceMap.of(composed, catalog)

@@ -3,7 +3,7 @@
 import ./builder { Builder, Indent, Output }
 import ./cells { Cell, copied, placed, stamped }
 import ./maps { SourceMap }
-import ./positions { Origin }
+import ./positions { Origin, Position }
 
 pub data BodyFailed {}
 
@@ -65,6 +65,30 @@ pub fn copy_and_append(out: Builder, stage: Output, source: Str, name: Text?) ->
   proof placing_keeps_chains(out.cells(), out.indentation, cells, stage.cells(), source, stage.map)
 
   (chained, appending.finish())
+}
+
+// Renaming changes only the source in each origin, and texts and marks go with their sources. The
+// table stands for any rule, as the closure in `indent_any_body` does for any body.
+pub fn rename_by_any_rule(map: SourceMap, new_names: Map<Text, Text>) -> SourceMap {
+  claim every position: Position {
+    result.lookup(position)
+      == if map.lookup(position) is some(origin) {
+        Origin { ..origin, source: new_names.get(origin.source) else origin.source }
+      } else {
+        none
+      }
+  }
+
+  claim result.gathers(position => map.details_at(position))
+
+  // A line is never swapped for another, and only a clash hides it.
+  claim every position: Position {
+    if map.original_line(position) is some(line) {
+      result.original_line(position) == line or result.details_at(position).content is :clash
+    }
+  }
+
+  map.with_sources_renamed(source => new_names.get(source) else source)
 }
 
 // Whether looking a cell of `source` up in the earlier map gives the other cell.

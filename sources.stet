@@ -82,8 +82,25 @@ pub fn SourceMap.without_texts(take self) -> SourceMap {
 // Returns a map whose sources have the names that `rule` gives, which is called once for each.
 // Texts and marks go with their sources, and those that get the same name meet.
 pub fn SourceMap.with_sources_renamed(self, rule: fn(Str) -> Text) -> SourceMap {
-  var new_names = Map<Text, Text>()
-  for source in @source_names() { new_names[source] = rule(source) }
+  @renamed(Map.of(@source_names(), source => (source, rule(source))))
+}
+
+fn SourceMap.renamed(self, new_names: Map<Text, Text>) -> SourceMap {
+  proved require every name: Text {
+    if @maps_to(name) { new_names.has(name) }
+  }
+
+  claim every position: Position {
+    result.lookup(position)
+      == if @lookup(position) is some(origin) {
+        Origin { ..origin, source: new_names[origin.source] }
+      } else {
+        none
+      }
+  }
+
+  claim result.gathers(position => @details_at(position))
+
   @retagged(
     origin => Origin { ..origin, source: new_names[origin.source] },
     (from, _) => @details_of(from),
@@ -138,6 +155,22 @@ fn SourceMap.is_used(self, id: Size) -> Bool {
 // What a map's details mean, for the claims.
 
 pub spec fn SourceMap.maps_to(self, source: Str) -> Bool { @segments.maps_to(source) }
+
+internal spec fn SourceMap.details_at(self, position: Position) -> Details {
+  if @lookup(position) is some(origin) { @details_of(origin.source) } else { Details {} }
+}
+
+// Whether each source's details are the meeting of those that its positions had. That's the least
+// that includes them all, so none is lost, no clash is made up, and their order doesn't matter.
+internal spec fn SourceMap.gathers(self, had: pure fn(Position) -> Details) -> Bool {
+  every name: Text, bound: Details {
+    bound.includes(@details_of(name)) == every position: Position {
+      if @lookup(position) is some(origin) and origin.source == name {
+        bound.includes(had(position))
+      }
+    }
+  }
+}
 
 // Whether it has the catalog's details for the sources that some position maps to, and no others.
 internal spec fn SourceMap.keeps_from(self, catalog: Catalog) -> Bool {
