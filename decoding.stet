@@ -6,7 +6,7 @@ part proofs/decoding
 must only panic explicitly
 
 import json { Json }
-import ./details { Catalog }
+import ./details { Catalog, Details }
 import ./extras { Extras, read_extras }
 import ./positions { Position }
 import ./segments { Segment, Segments, Tag, tag_in }
@@ -70,6 +70,15 @@ pub spec fn Document.is_valid(self) -> Bool {
     and @fields().segments() is not none
 }
 
+// Whether `details` is the least that includes those of each source that has this name.
+pub spec fn Document.lists(self, extras: Extras, name: Str, details: Details) -> Bool {
+  every bound: Details {
+    bound.includes(details) == every at, source in @sources {
+      if rooted(@fields().root, source) == name.bytes { bound.includes(extras.details_at(at)) }
+    }
+  }
+}
+
 // The most text that decoding may keep. A root and its slash add up to 1,025 bytes to each source.
 pub spec fn text_allowed(sources: [Text?], names: [Text]) -> Int {
   sources.sum(source => 1025 + (source?.size else 0)) + names.sum(name => name.size)
@@ -86,6 +95,12 @@ pub fn from_json(encoded: Str) -> Decoded fails DecodeError {
     } and result.segments.text_size() <= text_allowed(document.sources, document.names)
   }
 
+  claim if succeeds and json.decode<Document>(encoded) returns document {
+    every name: Text {
+      document.lists(read_extras(encoded), name, result.catalog.details_of(name))
+    }
+  }
+
   document = json.decode<Document>(encoded) catch problem {
     fail DecodeError.not_a_map("{problem}")
   }
@@ -96,10 +111,19 @@ pub fn from_json(encoded: Str) -> Decoded fails DecodeError {
 
 fn catalog_of(document: Document, extras: Extras) -> Catalog {
   proved require document.fields().root.size <= 1024
+  claim every name: Text { document.lists(extras, name, result.details_of(name)) }
 
   root = document.source_root else ""
   var catalog = Catalog()
   for at, source in document.sources {
+    invariant every name: Text, bound: Details {
+      bound.includes(catalog.details_of(name)) == every done in 0..at {
+        if rooted(root, document.sources[done]) == name.bytes {
+          bound.includes(extras.details_at(done))
+        }
+      }
+    }
+
     details = extras.details_at(at)
     if not details.is_blank() { catalog.add(under(root, source), details) }
   }

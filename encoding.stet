@@ -36,13 +36,31 @@ pub spec fn Document.fields(self) -> Fields {
   }
 }
 
+// Whether a reader finds just these texts and marks, for the source at each index. A field that
+// would say nothing is left out.
+pub spec fn Document.carries(self, details_at: pure fn(Int) -> Details) -> Bool {
+  (texts, ignored) = (@sources_content else [], @ignore_list else [])
+  (every at in 0..@sources.size {
+    (texts.get(at) else none) == details_at(at).text()
+      and ignored.has(at) == details_at(at).is_ignored
+  })
+    and (@sources_content is none
+      or (texts.size == @sources.size and texts.any(text => text is not none)))
+    and (@ignore_list is none or ignored.size > 0)
+    and (every index in ignored { index < @sources.size })
+    and every i in 1..ignored.size { ignored[i - 1] < ignored[i] }
+}
+
 // `details` goes by each source's index in the table.
 pub fn to_json(segments: Segments, details: Map<Size, Details>, file: Str?) -> Text {
   proved require segments.is_closed()
+  proved require every index, _ in details { index < segments.sources.size }
   claim any document: Document {
     json.spells(result, document)
       and document.version == 3
       and document.file == file
+      and document.sources == segments.sources.keys()
+      and document.carries(at => details.get(at) else Details {})
       and every position: Position { document.fields().gives(position, segments.lookup(position)) }
       and every position: Position { document.fields().suits_searching_back(position) }
   }
@@ -71,11 +89,28 @@ pub fn to_json(segments: Segments, details: Map<Size, Details>, file: Str?) -> T
 }
 
 fn sources_content(details: Map<Size, Details>, source_count: Size) -> List<Text?>? {
+  proved require every index, _ in details { index < source_count }
+  claim every at in 0..source_count {
+    ((result else []).get(at) else none) == (details.get(at) else Details {}).text()
+  }
+
+  claim if result is some(written) {
+    written.size == source_count and written.any(text => text is not none)
+  }
+
   if not details.any((_, each) => each.content is :known(_)) { return none }
-  List.filled_by(source_count, index => (try details.get(index)).text())
+  texts = List.filled_by(source_count, index => (try details.get(index)).text())
+  prove every index, each in details { texts[index] == each.text() }
+  texts
 }
 
 fn ignore_list(details: Map<Size, Details>, source_count: Size) -> List<Size>? {
+  spec indexes = result else []
+  claim result is none or indexes.size > 0
+  claim every at in 0..source_count { indexes.has(at) == (details.get(at)?.is_ignored == true) }
+  claim every index in indexes { index < source_count }
+  claim every i in 1..indexes.size { indexes[i - 1] < indexes[i] }
+
   var ignored = List<Size>()
   for index in 0..source_count {
     if details.get(index)?.is_ignored == true { ignored.push(index) }

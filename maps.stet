@@ -6,6 +6,7 @@ import json
 import ./decoding
 import ./details { Catalog, Details }
 import ./encoding
+import ./extras { read_extras }
 import ./lines { line_in }
 import ./positions { Origin, Position, Span }
 import ./segments {
@@ -280,11 +281,12 @@ pub spec fn in_turn(answer: Origin?, stages: Map<Text, SourceMap>) -> Origin? {
 // Returns the map as Source Map version 3 JSON. `file` is the name of the output that it describes.
 pub fn SourceMap.encode(self, file: Str? = none) -> Text {
   // A reader that follows the standard finds the same answer as this map, at every position. So
-  // does one that searches back through lines.
+  // does one that searches back through lines. It finds each source's text and mark too.
   claim any document: encoding.Document {
     json.spells(result, document)
       and document.version == 3
       and document.file == file
+      and document.carries(at => @details_of(document.sources.get(at) else ""))
       and every position: Position { document.fields().gives(position, @lookup(position)) }
       and every position: Position { document.fields().suits_searching_back(position) }
   }
@@ -299,6 +301,14 @@ pub fn SourceMap.decode(encoded: Str) -> SourceMap fails decoding.DecodeError {
     == (json.decode<decoding.Document>(encoded) returns document and document.is_valid())
   claim if succeeds and json.decode<decoding.Document>(encoded) returns document {
     every position: Position { document.fields().gives(position, result.lookup(position)) }
+  }
+
+  // A source that's used has the meeting of the texts and marks that are listed under its name.
+  claim if succeeds and json.decode<decoding.Document>(encoded) returns document {
+    every name: Text {
+      not result.maps_to(name)
+        or document.lists(read_extras(encoded), name, result.details_of(name))
+    }
   }
 
   // A small map can't make it keep a lot of text.
