@@ -125,3 +125,60 @@ test "any sources, texts and marks survive encoding" (sources: Map<Text, (Text?,
   expect SourceMap.decode(output.map.encode()).sources() == output.map.sources()
   expect output.map.sources().size == sources.size
 }
+
+// Pieces of JSON, and of what nearly is.
+const pieces: List<Text> = [
+  "",
+  " ",
+  "\t",
+  "\n",
+  "\u{0}",
+  "\u{7f}",
+  "\u{feff}",
+  "é",
+  `"`,
+  `\`,
+  `\u`,
+  `\ud800`,
+  `\udc00`,
+  `\u0000`,
+  `\/`,
+  `\x`,
+  ",",
+  ":",
+  "[",
+  "]",
+  "\{",
+  "}",
+  "-",
+  "0",
+  ".",
+  "e",
+  "+",
+  "null",
+  "true",
+  `"k":1,`,
+]
+
+// The texts are read in a second pass, which mustn't find fault with what the first accepted.
+test "a damaged map is refused only if it would be with those fields under other names" (
+  damage: [(u8, Bool, u8); 2],
+) {
+  var text =
+    `{"version":3,"sources":["a"],"sourcesContent":["p\n",-1.5e2,{"k":[]}],"x":["\u00e9",10],`
+      + `"ignoreList":[0,"q"],"x_google_ignoreList":null,"mappings":"AAAA"}`
+  for (place, replaces, piece) in damage {
+    cut = text.first_bytes(Int(place) % (text.size + 1))
+    rest = text[cut.size..]
+    kept = if replaces { rest.last_bytes(max(rest.size - 1, 0)) } else { rest }
+    text = "{cut}{pieces[Int(piece) % pieces.size]}{kept}"
+  }
+
+  expect is_accepted(text)
+    == is_accepted(text.replace("Content", "Contenz").replace("List", "Lisz"))
+}
+
+fn is_accepted(encoded: Str) -> Bool {
+  _ = SourceMap.decode(encoded) catch _ { return false }
+  true
+}
