@@ -1,5 +1,5 @@
 # sourcemap
-Concatenates, indents and wraps generated text while remembering where each piece came from. You get the text, a Source Map (version 3) and lookups in both directions, and you can chain the map through those of earlier stages.
+Concatenates, indents and wraps generated text while remembering where each piece came from. You get the text, a Source Map (version 3) and lookups in both directions, and you can chain the map through those of earlier stages. A map can carry the text of its sources, to show the original line.
 
 Add it to a program with `stet add DIR local/sourcemap`, where DIR is this folder.
 
@@ -11,18 +11,22 @@ fn main() {
   out.add_line("function bill() \{")
   out.indented("  ", (edit body) => {
     body.add("return ")
-    body.add("total", Origin { source: "bill.calc", line: 6, column: 0, name: "total" })
+    body.add("total", Origin { source: "bill.calc", line: 1, column: 0, name: "total" })
     body.add_line(";")
   })
 
   out.add("}")
+  out.add_source_text("bill.calc", "net = 1\ntotal = net\n")
   output = out.finish()
   Console.print(output.text)
   Console.print(output.map.encode("bill.js"))
 
-  if output.map.origin_at(Position { line: 1, column: 11 }) is some(origin) {
-    Console.print("{origin.source}, line {origin.line + 1}")  // bill.calc, line 7
+  failed_at = Position { line: 1, column: 11 }
+  if output.map.origin_at(failed_at) is some(origin) {
+    Console.print("{origin.source}, line {origin.line + 1}")  // bill.calc, line 2
   }
+
+  if output.map.source_line_at(failed_at) is some(line) { Console.print(line) }  // total = net
 }
 ```
 
@@ -41,6 +45,8 @@ demo/main.stet compiles a file, minifies it, and traces a position back through 
 | `append(output)` | Appends a text that already has a map, and keeps its origins. |
 | `indented(indent, body)` | Indents each line that `body` starts, apart from empty ones. That includes lines inside a string literal. |
 | `space_or_break(next, line_width)` | Appends a space, or a line break if `next` wouldn't fit. |
+| `add_source_text(source, text)` | Gives a source its text, before or after its fragments. An empty text is a text. |
+| `ignore_source(source)` | Marks a source as one that a debugger should skip. |
 | `finish()` | Returns an `Output`, which has a `text` and a `map`. |
 
 | `Output` | What it returns |
@@ -51,19 +57,33 @@ demo/main.stet compiles a file, minifies it, and traces a position back through 
 | `SourceMap` | What it returns |
 |-|-|
 | `origin_at(position)` | Where that output came from, or none. |
+| `source_line_at(position)` | The origin's whole line, without its LF or a CR just before that. It's none if the position is untagged, or its source has no text or no such line. |
+| `sources()` | Each `Source` that some position maps to, ordered by the bytes of its name. It has a `name`, `is_ignored`, and a `text` that's `:known(text)`, `:missing` or `:clash`. |
 | `spans_from(source, position)` | All the output that came from exactly that place. |
 | `spans_from_line(source, line)` | All the output that came from that line. |
 | `through(source, earlier)` | This map chained through the one for its input `source`. Other sources stay as they are. |
 | `through_all(stages)` | The same for many inputs in one pass, given a Map from their names to their maps. |
-| `encode(file)` | The map as JSON. |
-| `SourceMap.decode(json)` | A map that this package or another tool wrote, or fails with a `DecodeError`. It doesn't keep `sourcesContent`. It refuses an index map, and a `sourceRoot` of more than 1,024 bytes of UTF-8. |
+| `with_source_text(source, text)` | A map in which that source is given that text. |
+| `with_source_ignored(source)` | A map in which that source is ignored. |
+| `with_sources_renamed(rule)` | A map whose sources have the names that `rule` gives, as in `name => "lib/{name}"`. It's called once for each source. Texts and marks go with their sources. |
+| `without_texts()` | A copy with no texts and no clashes, to publish. It keeps the marks. |
+| `encode(file)` | The map as JSON, with `sourcesContent` if it has a text, and `ignoreList` if it has a mark. |
+| `SourceMap.decode(json)` | A map that this package or another tool wrote, or fails with a `DecodeError`. It reads `sourcesContent`, and `ignoreList` or else `x_google_ignoreList`, and skips whatever in them has the wrong form. It refuses an index map, and a `sourceRoot` of more than 1,024 bytes of UTF-8. |
 
 **Which way to include a text**
 - Use `append` if you have its map and want its origins now. That costs a segment for each of its own.
 - Use `add_copied` if columns matter, or if you'll chain through the stage that wrote it. Each character costs about as much time and memory as a fragment, and about five bytes of encoded map.
 - Use `add_copied_lines` for a large file where the line is enough. It has those costs once for each line. **Chaining gives all of such a line the origin of its first character,** so a line that the earlier stage indented traces to nothing.
 
+**One name is one source,** whether you give it a text twice, or sources meet by appending, chaining, renaming or decoding.
+- Equal texts are one text, and a source with no text takes the other's. It's ignored if either was.
+- Different texts are a **clash**. No call fails and no origin changes, but the source has no text to show, whatever else it meets. Look for clashes in `sources()` before you encode, since one is written as no text. To keep two libraries' "index.ts" apart, rename their sources before you append them.
+- A finished map only keeps texts and marks for the sources that some position maps to. Appending, indenting, wrapping and chaining bring those of just the sources that the result's positions get from that map.
+- Chaining through a source drops that source's own text, clash and mark first, so a stage can rewrite a file under the same name.
+
 Lookups are binary searches. With a million tagged fragments or copied characters, building, indenting, composing and decoding each take under a second. `append` and an Output's methods copy, so for deep nesting, pass one Builder down. Time and memory also grow with the length of sources and names, which has no limit. A decoded map keeps a copy of its root for each source.
+
+A text is read once when it's given, for an index of 8 bytes a line, so showing a line only costs that line's length. Maps share a text and don't copy it, but `sources` and `encode` do. Two texts that were given separately are compared when they meet. Encoding, decoding and showing all the 250,000 lines of a 10 MB source takes under a second.
 
 ## What's proved
 **Building**
@@ -82,19 +102,33 @@ These proofs are about the position where a character starts. They share the cod
 - If you copy a stage's whole output with `add_copied`, from line 0 and column 0, and chain it with `through`, each character has the origin that `append` would have given it. That's proved in proved.stet, after any earlier text and under any indentation.
 - `spans_from` and `spans_from_line` cover exactly the positions that `origin_at` maps to that place or line. The spans go by their column in the source, and then by the output's order.
 
+**Texts and marks**
+- When two sources meet, the result is as "One name is one source" says, whatever the order.
+- Giving a source a text or a mark changes no other source, and no origin. `without_texts` removes just the texts and clashes.
+- No map has a text, a clash or a mark for a source that no position maps to, and `finish` keeps all the others.
+- `sources` lists exactly the sources that some position maps to, once each and in order, with their own texts and marks.
+- `source_line_at` gives the origin's line, as splitting its source's text at each LF would, less a CR before the LF.
+- `append`, and an Output's `indented` and `wrapped`, bring the text, clash and mark of just the sources that the output's characters come from.
+- After chaining or renaming, each source has just what you get when the sources that its positions traced to meet. So none loses a text or a mark, and none is a clash unless different texts or a clash met there. `through` never swaps a line that the earlier stage would show for another, and nor does renaming.
+- Renaming changes only the source in each origin. That's proved in proved.stet, for any table of new names.
+
 **Encoding and decoding.** These proofs compare the code with standard.stet, which is a plain reader of the format that calls none of the package's code.
 - For every map, `encode` writes JSON in which that reader finds the map's own answer at every position, with sources and names spelled exactly. So does a reader that searches back through earlier lines.
 - Once the JSON's fields are read, `decode` accepts just the version 3 maps that have no sections, whose root has at most 1,024 bytes, and that the plain reader accepts. It gives that reader's answer at every position. No index or sum can fail while it reads the mappings.
-- A decoded map keeps no more text than the JSON's sources and names, and 1,025 bytes for each source. A root that's too long is never put in front of a source.
+- `encode` writes each source's text and mark at that source's index, with null for no text or a clash, and the marks ascending. It leaves out a field that would say nothing.
+- Once the JSON's texts and marks are read, `decode` gives each source that's used just those that are listed under its name. This and the last are stated beside the code, since standard.stet only reads positions.
+- Apart from the texts in `sourcesContent`, a decoded map keeps no more text than the JSON's sources and names, and 1,025 bytes for each source. A root that's too long is never put in front of a source.
 
 All the proofs are about calls that return.
 
 ## What's only tested
 - That standard.stet is the format that other tools use. The tests have samples that were worked by hand, and a second reader, but no browser or debugger. standard.stet is more lenient than some readers, since it allows empty segments, padded numbers and numbers up to 2^56.
-- That the JSON's fields have the right names, and that `decode` reads the fields that `encode` wrote. That's the one step of a round trip that isn't proved, and it's tested with odd, long and generated sources and names.
+- That the JSON's fields have the right names, and that `decode` reads the fields that `encode` wrote. That's the one step of a round trip that isn't proved, and it's tested with odd, long and generated sources, names and texts.
+- Reading `sourcesContent`, `ignoreList` and `x_google_ignoreList` from the JSON: what's skipped, which list counts, and that nothing in them stops a map from decoding.
+- That a rule for renaming is called once for each source.
 - Which `DecodeError` a bad map gets, and its offset.
 - The origin of a character's second column, and of the columns past a line break.
 - That neighbors with the same origin are one span, and that an encoded map is compact.
-- Speed, by a million fragments and a million copied characters in test/large.stet, and by many small calls beside a large map in test/repeated.stet.
+- Speed, by a million fragments and a million copied characters in test/large.stet, by many small calls beside a large map in test/repeated.stet, and by a large text and many sources in test/texts.stet.
 
-Checked at run time, by a panic: that an indent has no LF, and that a copy doesn't count past line or column 2^56.
+Checked at run time, by a panic: that an indent has no LF, that a copy doesn't count past line or column 2^56, and that JSON which `decode` has accepted can be read again for its texts.
