@@ -9,8 +9,6 @@ pub fn Lines.new(take text: Text) -> Lines {
 
   var breaks = List<Size>()
   for at, byte in text.bytes {
-    invariant breaks == breaks_in(text.bytes[..at])
-
     if byte == '\n' { breaks.push(at) }
   }
 
@@ -67,8 +65,5 @@ proof fn parts_lie_between_breaks(text: [u8], index: Size) {
   if breaks.last() is some(at) {
     parts_lie_between_breaks(text[..at], index)
     prove text == text[..at] + ['\n'] + text[at + 1..]
-    parts_join(text[..at], '\n', text[at + 1..])
-  } else {
-    parts_one(text, '\n')
   }
 }

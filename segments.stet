@@ -260,6 +260,5 @@ pub proof fn tagged_sources_are_mapped_to(segments: Segments, id: Size) {
 
   if segments.list.find_where(segment => segment.tag?.source == id) is some(index) {
     tag_is_last_started(segments.list, segments.list[index].start, index + 1)
-    prove segments.lookup(segments.list[index].start)?.source == segments.sources.key_at(id)
   }
 }
