@@ -17,6 +17,8 @@ pub fn Details.is_blank(self) -> Bool { @content is :missing and not @is_ignored
 
 // A clash has no text to show.
 pub fn Details.text(self) -> Text? {
+  claim (result is none) == (@content is :missing | :clash)
+
   if @content is :known(lines) { lines.text } else { none }
 }
 
