@@ -4,17 +4,19 @@
 None.
 
 ## Rules that must always hold
-1. Every character of a tagged fragment maps back to that fragment's origin, and every one given to `add_copied` to its own place in the source, however it's later indented, nested or wrapped.
-2. Untagged text maps to nothing, and never inherits a neighbor's origin. That includes the indentation that the builder adds.
+1. Every character of a tagged fragment maps back to that fragment's origin, and every one given to `add_copied` to its own place in the source, however it's later indented, nested, wrapped or linked.
+2. Untagged text maps to nothing, and never inherits a neighbor's origin. That includes the indentation that the builder adds, and a link and the LF that's put before it.
 3. Looking up through a composed map gives the same answer as looking up through each stage in turn.
 4. The two directions agree: looking up a source position finds all the output that maps back to it, and nothing else.
 5. An encoded map gives the same answers as the map that it came from, whoever reads it. The exception is a line or a column of 2^31 or more, which is encoded exactly, though other readers may refuse it.
-6. The text is my fragments, in order, with nothing added but the indentation and the breaks that I asked for.
+6. The text is my fragments, in order, with nothing added but the indentation and the breaks that I asked for. Linking is the one call that does more: it removes old links and adds the new one.
 7. If I copy a stage's whole output with `add_copied`, from its line 0 and column 0, and chain through that stage's map, each copied character has the origin that `append` would have given it, under any indentation.
 8. Whatever `encode` writes, `decode` accepts, with the same answers.
-9. However I append, indent, wrap, rename or chain, a position keeps the text of the source that it traces to, unless a different text meets it under one name. Then it shows neither, whatever the order.
+9. However I append, indent, wrap, link, rename or chain, a position keeps the text of the source that it traces to, unless a different text meets it under one name. Then it shows neither, whatever the order.
 10. Encoding and decoding keep every text exactly, and every mark.
 11. A finished map keeps texts and marks only for the sources that some position maps to.
+12. A linked copy has exactly one line that's a link, and it's the last, whatever URL I give.
+13. Linking a linked output gives the same text as if the first link had never been asked for.
 
 ## Other rules
 - Sources, names and texts have no length limit.
@@ -41,3 +43,8 @@ None.
 - Decoding never refuses a map for its `sourcesContent`, `ignoreList` or `x_google_ignoreList`. It skips a field that isn't a list, a text that isn't a string, an entry past the last source and an index that names no source. `x_google_ignoreList` is only read if `ignoreList` is missing or isn't a list.
 - Those three fields are read as JavaScript would: if one is repeated, the last counts, and 2.0 and 2e0 are the index 2, while "2" isn't. Half of a surrogate pair in a text is read as U+FFFD.
 - A decoded map's null sources all have the empty name, so their texts and marks meet.
+- A link is one line: `//# sourceMappingURL=`, a URL and an LF. An LF is put before it if the text that's left isn't empty and doesn't end with one. Linking never fails, and takes about as long as indenting, apart from encoding an inline map.
+- In a URL that I give, each byte outside "!" to "~", and each single quote, double quote or backtick, is written as "%" and two capital hex digits. "%" is written as given, and the URL may be empty.
+- An old link is a line that starts with `//# sourceMappingURL=` or `//@ sourceMappingURL=`, after any spaces and tabs. Linking removes it whole, with its line break, wherever it is. Since only LF ends a line, text after a lone CR goes with the link before it, and a link after one stays.
+- A linked copy has its own map, in which the lines after an old link have moved up. A source that only old links came from is dropped, with its text and mark.
+- An inline link holds the copy's map, and not that of the output that I started from. It's encoded with no file name, in standard base64 with padding, after `data:application/json;charset=utf-8;base64,`.
