@@ -40,8 +40,10 @@ internal spec fn Builder.cells(self) -> [Cell] { cells_of(@text, @segments) }
 internal spec fn Output.cells(self) -> [Cell] { cells_of(@text, @map.segments) }
 
 // An output only brings the details of a source that one of its characters comes from.
-internal spec fn Output.brings(self, source: Str) -> Details {
-  if any_comes_from(@cells(), source) { @map.details_of(source) } else { Details {} }
+internal spec fn Output.brings(self, source: Str) -> Details { @brought_by(@cells(), source) }
+
+internal spec fn Output.brought_by(self, cells: [Cell], source: Str) -> Details {
+  if any_comes_from(cells, source) { @map.details_of(source) } else { Details {} }
 }
 
 pub fn Builder.new() -> Builder {
@@ -171,21 +173,37 @@ pub fn Builder.append(edit self, output: Output) {
     @catalog.details_of(name) == (old @catalog).details_of(name).met(output.brings(name))
   }
 
+  @append_lines(output, 0, output.text.size, 0)
+}
+
+// Appends the whole lines between two offsets of an output's text. `line` is the first one's index.
+fn Builder.append_lines(edit self, output: Output, start: Size, end: Size, line: Size) {
+  proved require start <= end <= output.text.size
+  proved require end_of(output.text.bytes[..start]) == Position { line, column: 0 }
+  proved require end == output.text.size or (end > 0 and output.text[end - 1] == '\n')
+
+  spec cells = output.cells()[start..end]
+  claim @cells() == placed((old self).cells(), @indentation, cells)
+  claim @indentation == old @indentation
+  claim every name: Text {
+    @catalog.details_of(name) == (old @catalog).details_of(name).met(output.brought_by(cells, name))
+  }
+
   spec page = @cells()
-  var done = 0, position = Position { line: 0, column: 0 }, reached = Set<Text>()
-  while done < output.text.size {
+  var done = start, position = Position { line, column: 0 }, reached = Set<Text>()
+  while done < end {
     // The position is in the appended text, where its own map applies.
-    invariant 0 <= done <= output.text.size and position == end_of(output.text.bytes[..done])
+    invariant start <= done <= end and position == end_of(output.text.bytes[..done])
     invariant every name: Text {
       reached.has(name)
-        == (output.map.has_details() and any_comes_from(output.cells()[..done], name))
+        == (output.map.has_details() and any_comes_from(cells[..done - start], name))
     }
 
     run = output.run_at(done, position)
     origin = output.map.origin_at(position)
     @add_run(run, origin)
     if origin is some(known) and output.map.has_details() { reached.add(known.source) }
-    proof placing_in_parts(page, @indentation, output.cells(), done, done + run.size)
+    proof placing_in_parts(page, @indentation, cells, done - start, done - start + run.size)
     proof end_after_run(output.text, done, done + run.size)
     position = position.after(run)
     done += run.size

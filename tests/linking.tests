@@ -1,5 +1,5 @@
 import sourcemap { Output, SourceMap }
-import ./helpers { at, built, origin, picture }
+import ./helpers { at, built, listed, origin, picture }
 
 fn untagged(text: Str) -> Output { built((edit out) => out.add(text)) }
 
@@ -24,4 +24,60 @@ test "the link and the LF before it map to nothing, even if the last tag took th
   output = Output { text: "xy", map }.linked_to("m")
   expect picture(output) == ["aa", ".".repeat(22)]
   expect output.map.origin_at(at(0, 2)) is none
+}
+
+test "old links are removed whole, wherever they are" {
+  text = "a\r\n//# sourceMappingURL=one.map\r\n\n \t//@ sourceMappingURL=two.map\n"
+    + "b\n//# sourceMappingURL=three.map"
+  expect untagged(text).linked_to("all.map").text == "a\r\n\nb\n//# sourceMappingURL=all.map\n"
+  expect untagged("//@ sourceMappingURL=").linked_to("m").text == link("m")
+  expect untagged("s = `\n{link("x")}`").linked_to("m").text == "s = `\n`\n{link("m")}"
+}
+
+test "a line that only looks like a link stays" {
+  lines = [
+    "f(); //# sourceMappingURL=x",
+    "//#sourceMappingURL=x",
+    "//# sourceURL=x",
+    "/*# sourceMappingURL=x */",
+  ]
+
+  text = lines.join("\n")
+  expect untagged(text).linked_to("m").text == "{text}\n{link("m")}"
+
+  other = each("//# sourcemappingurl=x", "//# sourceMappingURL", "\u{a0}//# sourceMappingURL=x")
+  expect untagged(other).linked_to("m").text == "{other}\n{link("m")}"
+}
+
+test "a lone CR neither starts nor ends an old link" {
+  kept = each("\r", "a\r") + link("x")
+  expect untagged(kept).linked_to("m").text == kept + link("m")
+  expect untagged("//# sourceMappingURL=x\ra\nb").linked_to("m").text == "b\n{link("m")}"
+}
+
+// Only an old link comes from "b", and "c" has both an old link and a line that stays.
+fn bundle() -> Output {
+  built((edit out) => {
+    out.add("x\n", origin("a"))
+    out.add(link("b.map"), origin("b"))
+    out.add("{link("c.map")}😀y", origin("c"))
+    for source in ["a", "b", "c"] { out.add_source_text(source, "text of {source}") }
+    for source in ["b", "c"] { out.ignore_source(source) }
+  })
+}
+
+test "the lines after an old link keep their origins as they move up" {
+  output = bundle().linked_to("m")
+  expect output.text == "x\n😀y\n{link("m")}"
+  expect picture(output) == ["a", "ccc", ".".repeat(22)]
+}
+
+test "a source that only old links came from is dropped" {
+  expect bundle().linked_to("m").map.sources()
+    == [listed("a", :known("text of a")), listed("c", :known("text of c"), is_ignored: true)]
+}
+
+test "no other call adds or removes a link" {
+  output = untagged(link("x"))
+  expect output.indented(" ").wrapped("a\n", "b").text == "a\n {link("x")}b"
 }
