@@ -2,6 +2,7 @@
 
 part links
 
+import codec
 import ./cells {
   Cell, any_comes_from, cell, cells_of, characters_advance, copied, copied_lines, copying_a_run,
   end_after_run, end_of, end_on_same_line, is_run, margin, place_after, placed, placing_a_run,

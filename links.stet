@@ -4,6 +4,7 @@ part of builder
 
 const link_start = "//# sourceMappingURL="
 const legacy_link_start = "//@ sourceMappingURL="
+const data_url_start = "data:application/json;charset=utf-8;base64,"
 const blanks = ascii_set(" \t")
 
 // A quote or a backtick would make some readers ignore the link.
@@ -13,6 +14,14 @@ const kept_in_url = ascii_set_where(byte => byte is '!'..='~' and byte is not '\
 // characters, quotes, backticks and whatever isn't ASCII are percent-encoded, but "%" isn't.
 pub fn Output.linked_to(self, url: Str) -> Output {
   @ready_to_link().with_link(url.percent_encode(kept_in_url))
+}
+
+// Returns a copy without its old links, which ends with a link that holds the copy's own map. That
+// includes the texts of its sources.
+pub fn Output.linked_inline(self) -> Output {
+  ready = @ready_to_link()
+  url = data_url_start + codec.base64(ready.map.encode())
+  ready.with_link(url)
 }
 
 // Returns a copy that has no links, and in which every line ends with an LF.

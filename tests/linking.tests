@@ -1,3 +1,4 @@
+import codec
 import sourcemap { Output, SourceMap }
 import ./helpers { at, built, listed, origin, picture }
 
@@ -80,4 +81,50 @@ test "a source that only old links came from is dropped" {
 test "no other call adds or removes a link" {
   output = untagged(link("x"))
   expect output.indented(" ").wrapped("a\n", "b").text == "a\n {link("x")}b"
+}
+
+// The JSON in the link that follows this text.
+fn inlined(output: Output, before: Str) -> Text {
+  start = "{before}//# sourceMappingURL=data:application/json;charset=utf-8;base64,"
+  base64 = output.text.strip_prefix(start)?.strip_suffix("\n") else panic("no inline link")
+  codec.from_base64_exact(base64, codec.base64_standard)?.utf8() else panic("not base64 of text")
+}
+
+fn with_text_and_mark() -> Output {
+  built((edit out) => {
+    out.add("x", origin("s"))
+    out.add_source_text("s", "é?")
+    out.ignore_source("s")
+  })
+}
+
+test "an inline link holds the map, with its texts and marks and no file name" {
+  encoded = inlined(with_text_and_mark().linked_inline(), "x\n")
+  expect not encoded.contains("file")
+
+  map = SourceMap.decode(encoded)
+  expect map.origin_at(at(0, 0)) == origin("s")
+  expect map.source_line_at(at(0, 0)) == "é?"
+  expect map.sources() == [listed("s", :known("é?"), is_ignored: true)]
+}
+
+test "an inline link holds the copy's map, which has nothing of the old links" {
+  output = bundle().linked_inline()
+  encoded = inlined(output, "x\n😀y\n")
+  expect encoded == output.map.encode() and not encoded.contains("text of b")
+  expect picture(Output { text: "x\n😀y\n//", map: SourceMap.decode(encoded) })
+    == ["a", "ccc", ".."]
+}
+
+test "linking again replaces the link, in either form" {
+  first = with_text_and_mark().linked_inline()
+  second = first.linked_to("x.map")
+  expect second.text == "x\n//# sourceMappingURL=x.map\n"
+  expect second.linked_inline().text == first.text
+}
+
+test "what a map has beyond its text stays out of an inline link" {
+  output = built((edit out) => out.add("x", origin("a")))
+  map = SourceMap.decode(`{"version":3,"sources":["unused","b","a"],"mappings":"AEAA;ADAA"}`)
+  expect Output { ..output, map }.linked_inline().text == output.linked_inline().text
 }
