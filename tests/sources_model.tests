@@ -21,6 +21,7 @@ type Step =
   | indent
   | wrap(Place?)
   | keep_first_line
+  | link(old_link: Place?)
   | rename([Small; 3])
   | chain(name: Small, Stage, List<Step>)
   | chain_all([Stage?; 3])
@@ -54,6 +55,13 @@ fn real(stage: Stage, steps: [Step]) -> Output {
       :wrap(place) => output = output.wrapped("x\n", "", place?.origin())
       :keep_first_line =>
         output = joined([Output { ..output, text: "{output.text.cut('\n').0}\n" }])
+      :link(old_link) => {
+        stale = output.wrapped("//# sourceMappingURL=old\n", "", old_link?.origin())
+        output = stale.linked_to("new")
+
+        // The model's lines are all fragments, so the new link is taken off again.
+        output.text = output.text.trim_suffix("//# sourceMappingURL=new\n")
+      }
       :rename(rule) => {
         output.map = output.map.with_sources_renamed(name => names[rule[name[0] - 'a']])
       }
@@ -123,7 +131,7 @@ fn imitation(stage: Stage, steps: [Step]) -> List<Line?> {
     match step {
       :give(gift) => give(edit page, gift)
       :append(other, inner) => page.append(imitation(other, inner))
-      :indent => {}
+      :indent | :link(_) => {}
       :wrap(place) => page.insert(0, line_from(place))
       :keep_first_line => page.truncate(1)
       :rename(rule) => change_lines(edit page, (edit line) => line.name = rule[line.name])

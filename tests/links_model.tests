@@ -1,0 +1,104 @@
+// A slow, plain model of linking, which keeps an origin beside every character. It calls nothing of
+// the package's.
+
+import sourcemap { Output }
+import ./helpers { built, origin }
+import ./model { Cell, Small, columns_of }
+
+// Links, near misses and line ends, which a few fragments combine in every way.
+table Piece | text: Str {
+  link      | "//# sourceMappingURL="
+  legacy    | "//@ sourceMappingURL="
+  link_line | "\n//# sourceMappingURL=x\n"
+  opening   | "//#"
+  rest      | " sourceMappingURL="
+  space     | " "
+  tab       | "\t"
+  astral    | "😀"
+  line_feed | "\n"
+  crlf      | "\r\n"
+  lone_cr   | "\r"
+}
+
+data Fragment { piece: Piece, source: Small? }
+
+fn page_of(fragments: [Fragment]) -> List<Cell> {
+  fragments.flat_map(fragment => {
+    tag = fragment.source.map(source => origin("{source}", source, name: fragment.piece.name))
+    fragment.piece.text.char_list().map(char => Cell { char, origin: tag })
+  })
+}
+
+fn output_of(page: [Cell]) -> Output {
+  built((edit out) => {
+    for cell in page { out.add("{cell.char}", cell.origin) }
+    out.add_source_text("0", "zero")
+    out.add_source_text("1", "one")
+    out.add_source_text("1", "a clash")
+    out.ignore_source("2")
+  })
+}
+
+fn text_of(page: [Cell]) -> Text { page.map(cell => "{cell.char}").join("") }
+
+fn is_link(line: Str) -> Bool {
+  if line.starts_with(" ") or line.starts_with("\t") { return is_link(line[1..]) }
+  ["#", "@"].any(sign => line.starts_with("//{sign} sourceMappingURL="))
+}
+
+fn escaped(url: Str) -> Text {
+  digits = "0123456789ABCDEF"
+  url.bytes
+    .map(byte => {
+      if byte < 33 or byte > 126 or "'\"`".bytes.has(byte) {
+        "%{Char(digits[byte / 16])}{Char(digits[byte % 16])}"
+      } else {
+        "{Char(byte)}"
+      }
+    })
+    .join("")
+}
+
+fn linked(page: [Cell], url: Str) -> List<Cell> {
+  var kept = List<Cell>(), start = 0
+  for at, cell in page {
+    if cell.char == '\n' or at == page.size - 1 {
+      if not is_link(text_of(page[start..at + 1])) { kept.extend(page[start..at + 1]) }
+      start = at + 1
+    }
+  }
+
+  gap = if (kept.last()?.char else '\n') == '\n' { "" } else { "\n" }
+  added = "{gap}//# sourceMappingURL={escaped(url)}\n"
+  kept + added.char_list().map(char => Cell { char, origin: none })
+}
+
+test "a linked copy has the model's text, origins and sources" (
+  fragments: List<Fragment>,
+  url: Text,
+) {
+  page = page_of(fragments)
+  (output, expected) = (output_of(page).linked_to(url), linked(page, url))
+  expect output.text == text_of(expected)
+  for (position, tag) in columns_of(expected) { expect output.map.origin_at(position) == tag }
+  expect output.map.sources() == output_of(expected).map.sources()
+}
+
+fn link_either_way(output: Output, url: Text?) -> Output {
+  if url is some(given) { output.linked_to(given) } else { output.linked_inline() }
+}
+
+// Another text's map has segments inside characters, and past the ends of lines and of the text.
+test "only the last line is a link, and an earlier link leaves no trace" (
+  fragments: List<Fragment>,
+  others: List<Fragment>?,
+  first: Text?,
+  second: Text?,
+) {
+  text = text_of(page_of(fragments))
+  output = Output { text, map: output_of(page_of(others else fragments)).map }
+  once = link_either_way(output, second)
+  lines = once.text.split_inclusive('\n')
+  expect lines.find_where(is_link) == lines.size - 1 and once.text.ends_with("\n")
+  expect link_either_way(link_either_way(output, first), second).text == once.text
+}
