@@ -1,6 +1,6 @@
 // Joins fragments into a text and its map.
 
-part links
+part links, proofs/links
 
 import codec
 import ./cells {

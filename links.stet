@@ -13,12 +13,28 @@ const kept_in_url = ascii_set_where(byte => byte is '!'..='~' and byte is not '\
 // Returns a copy without its old links, which ends with a link to this URL. Spaces, control
 // characters, quotes, backticks and whatever isn't ASCII are percent-encoded, but "%" isn't.
 pub fn Output.linked_to(self, url: Str) -> Output {
+  claim result.cells() == before_link(@cells()) + stamped(link_line(escaped(url)), none)
+  claim every name: Text {
+    result.map.details_of(name) == @brought_by(without_links(@cells()), name)
+  }
+
+  claim ends_with_its_only_link(result.text)
+
+  proof escaping(url)
   @ready_to_link().with_link(url.percent_encode(kept_in_url))
 }
 
 // Returns a copy without its old links, which ends with a link that holds the copy's own map. That
 // includes the texts of its sources.
 pub fn Output.linked_inline(self) -> Output {
+  claim result.cells()
+    == before_link(@cells()) + stamped(link_line(data_url(result.map.encode())), none)
+  claim every name: Text {
+    result.map.details_of(name) == @brought_by(without_links(@cells()), name)
+  }
+
+  claim ends_with_its_only_link(result.text)
+
   ready = @ready_to_link()
   url = data_url_start + codec.base64(ready.map.encode())
   ready.with_link(url)
@@ -26,27 +42,145 @@ pub fn Output.linked_inline(self) -> Output {
 
 // Returns a copy that has no links, and in which every line ends with an LF.
 fn Output.ready_to_link(self) -> Output {
+  claim result.cells() == before_link(@cells())
+  claim every name: Text {
+    result.map.details_of(name) == @brought_by(without_links(@cells()), name)
+  }
+
+  claim has_no_link(result.text) and is_whole_lines(result.text) and result.tags_nothing_after()
+
   var out = Builder(), done = 0, index = 0
+  spec var read: [Cell] = []
   while done < @text.size {
+    invariant 0 <= done <= @text.size and out.indentation == ""
+    invariant done == @text.size
+      or (end_of(@text.bytes[..done]) == Position { line: index, column: 0 }
+        and is_whole_lines(out.text))
+    invariant out.cells() + without_links(@cells()[done..]) == without_links(@cells())
+    invariant every name: Text {
+      out.catalog.details_of(name) == @brought_by(out.cells(), name)
+    }
+
+    invariant has_no_link(out.text)
+
     line = first_line(@text[done..])
-    if not is_link(line) { out.append_lines(self, done, done + line.size, index) }
+    spec (page, written, cells) = (out.cells(), out.text, @cells()[done..done + line.size])
+    prove bytes_of(cells) == line.bytes
+    proof taking_a_line(cells, @cells()[done + line.size..])
+    prove @cells()[done..] == cells + @cells()[done + line.size..]
+    proof placing_plainly(page, cells)
+    proof end_after_run(@text, done, done + line.size)
+    if not is_link(line) {
+      out.append_lines(self, done, done + line.size, index)
+      prove out.cells() == page + cells
+      prove out.text.bytes == written.bytes + line.bytes
+      proof adding_a_line(written, line)
+    }
+
     done += line.size
     index += 1
   }
 
-  if not out.is_at_line_start() { out.add("\n") }
-  out.finish()
+  prove out.cells() == without_links(@cells())
+  spec kept = out.text
+  proof placing_plainly(out.cells(), stamped("\n", none))
+  proof parts_join(kept, '\n', [])
+  if not out.is_at_line_start() {
+    out.add("\n")
+    prove out.text.bytes == kept.bytes + ['\n'] + []
+  }
+
+  spec whole = out.text
+  finished = out.finish()
+  prove finished.text.bytes == whole.bytes
+  finished
 }
 
 fn is_link(line: Str) -> Bool {
+  claim result == reads_as_link(line)
+
+  proof skipping_blanks(line, line.bytes.skip(0, blanks))
   rest = line.trim_start_chars(blanks)
   rest.starts_with(link_start) or rest.starts_with(legacy_link_start)
 }
 
 // A built map tags nothing past its text, so it needs no change for the link to be untagged.
 fn Output.with_link(take self, url: Str) -> Output {
+  proved require has_no_link(@text) and is_whole_lines(@text) and @tags_nothing_after()
+  proved require not url.bytes.has('\n')
+  claim result.cells() == (old self).cells() + stamped(link_line(url), none)
+  claim identical(result.map, old @map) and ends_with_its_only_link(result.text)
+
+  spec before = @text
   @text.add(link_start)
   @text.add(url)
   @text.push('\n')
+  prove @text.bytes == before.bytes + link_line(url)
+  proof adding_the_link(before, url)
+  proof adding_untagged_text(@text, before.size, @map.segments)
+  prove @text.bytes[..before.size] == before.bytes
   self
+}
+
+// What linking means, for the claims. These spell each comment out again, so that a slip in one of
+// the constants can't change both.
+
+internal spec fn link_line(url: [u8]) -> [u8] { "//# sourceMappingURL=".bytes + url + ['\n'] }
+
+internal spec fn data_url(encoded: [u8]) -> [u8] {
+  "data:application/json;charset=utf-8;base64,".bytes + codec.standard_base64_of(encoded)
+}
+
+internal spec fn escaped(url: [u8]) -> [u8] {
+  claim not result.has('\n')
+
+  byte = url.first() else return []
+  digits = "0123456789ABCDEF".bytes
+  if byte < '!' or byte > '~' or byte == '\'' or byte == '"' or byte == '`' {
+    ['%', digits[byte / 16], digits[byte % 16]] + escaped(url[1..])
+  } else {
+    [byte] + escaped(url[1..])
+  }
+}
+
+internal spec fn reads_as_link(line: [u8]) -> Bool {
+  if line.size > 0 and line[0] is ' ' | '\t' { return reads_as_link(line[1..]) }
+  "//# sourceMappingURL=".bytes.is_prefix_of(line)
+    or "//@ sourceMappingURL=".bytes.is_prefix_of(line)
+}
+
+// The lines that aren't links, each with its LF if it has one.
+internal spec fn without_links(cells: [Cell]) -> [Cell] {
+  decreases cells.size
+
+  if cells.size == 0 { return [] }
+  end = (cells.find_where(each => each.byte == '\n') else cells.size - 1) + 1
+  rest = without_links(cells[end..])
+  if reads_as_link(bytes_of(cells[..end])) { rest } else { cells[..end] + rest }
+}
+
+internal spec fn before_link(cells: [Cell]) -> [Cell] {
+  kept = without_links(cells)
+  if is_whole_lines(bytes_of(kept)) { kept } else { kept + stamped("\n", none) }
+}
+
+// The last part is what follows the last LF.
+internal spec fn ends_with_its_only_link(text: [u8]) -> Bool {
+  parts = text.parts('\n')
+  parts.size >= 2
+    and parts[parts.size - 1].size == 0
+    and every at in 0..parts.size { reads_as_link(parts[at]) == (at == parts.size - 2) }
+}
+
+spec fn has_no_link(text: [u8]) -> Bool {
+  every line in text.parts('\n') { not reads_as_link(line) }
+}
+
+spec fn is_whole_lines(text: [u8]) -> Bool { text.size == 0 or text[text.size - 1] == '\n' }
+spec fn bytes_of(cells: [Cell]) -> [u8] { cells.map(each => each.byte) }
+
+spec fn Output.tags_nothing_after(self) -> Bool {
+  every position: Position {
+    position.is_before(end_of(@text)) or @map.lookup(position) is none
+  }
 }
