@@ -1,6 +1,8 @@
 // Laws that take more than one call. Nothing imports this file, which is only here to be proved.
 
-import ./builder { Builder, Indent, Output }
+import ./builder {
+  Builder, Indent, Output, before_link, data_url, escaped, link_line, linking_again, without_links,
+}
 import ./cells { Cell, copied, placed, stamped }
 import ./maps { SourceMap }
 import ./positions { Origin, Position }
@@ -89,6 +91,49 @@ pub fn rename_by_any_rule(map: SourceMap, new_names: Map<Text, Text>) -> SourceM
   }
 
   map.with_sources_renamed(source => new_names.get(source) else source)
+}
+
+// After a link in either form, linking to a URL gives the text, origins and details that it would
+// have given without that link.
+pub fn link_again_to(output: Output, first: Text?, url: Str) -> (Output, Output) {
+  claim result.0.text == result.1.text and result.0.cells() == result.1.cells()
+  claim every name: Text {
+    result.0.map.details_of(name) == result.1.map.details_of(name)
+  }
+
+  (linked_either_way(output, first).linked_to(url), output.linked_to(url))
+}
+
+// The same holds for an inline link, up to where that link starts. That two such maps are then
+// encoded byte for byte alike is only tested.
+pub fn link_again_inline(output: Output, first: Text?) -> (Output, Output) {
+  spec kept = before_link(output.cells())
+  claim result.0.cells() == kept + stamped(link_line(data_url(result.0.map.encode())), none)
+  claim result.1.cells() == kept + stamped(link_line(data_url(result.1.map.encode())), none)
+  claim every name: Text {
+    result.0.map.details_of(name) == result.1.map.details_of(name)
+  }
+
+  (linked_either_way(output, first).linked_inline(), output.linked_inline())
+}
+
+fn linked_either_way(output: Output, url: Text?) -> Output {
+  claim without_links(result.cells()) == before_link(output.cells())
+  claim before_link(result.cells()) == before_link(output.cells())
+  claim every name: Text {
+    result.brought_by(without_links(result.cells()), name)
+      == output.brought_by(without_links(output.cells()), name)
+  }
+
+  if url is some(given) {
+    proof linking_again(output.cells(), escaped(given))
+    return output.linked_to(given)
+  }
+
+  linked = output.linked_inline()
+  encoded = linked.map.encode()
+  proof linking_again(output.cells(), data_url(encoded))
+  linked
 }
 
 // Whether looking a cell of `source` up in the earlier map gives the other cell.

@@ -92,3 +92,42 @@ proof fn adding_untagged_text(text: [u8], start: Int, segments: Segments) {
     adding_untagged_text(text[..text.size - 1], start, segments)
   }
 }
+
+// Removing links a second time takes off the new link, and nothing else.
+internal proof fn linking_again(cells: [Cell], url: [u8]) {
+  require not url.has('\n')
+
+  spec link = stamped(link_line(url), none)
+  claim without_links(before_link(cells) + link) == before_link(cells)
+  claim before_link(before_link(cells) + link) == before_link(cells)
+
+  kept_lines_stay(cells, link)
+  prove bytes_of(link) == link_line(url)
+  prove reads_as_link(link_line(url))
+  taking_a_line(link, [])
+  prove link + [] == link
+}
+
+proof fn kept_lines_stay(cells: [Cell], more: [Cell]) {
+  decreases cells.size
+  claim without_links(before_link(cells) + more) == before_link(cells) + without_links(more)
+
+  if cells.size > 0 {
+    end = (cells.find_where(each => each.byte == '\n') else cells.size - 1) + 1
+    (line, rest) = (cells[..end], cells[end..])
+    kept_lines_stay(rest, more)
+    if reads_as_link(bytes_of(line)) {
+      prove before_link(cells) == before_link(rest)
+    } else if line[end - 1].byte == '\n' {
+      prove before_link(cells) == line + before_link(rest)
+      taking_a_line(line, before_link(rest) + more)
+      prove before_link(cells) + more == line + (before_link(rest) + more)
+    } else {
+      ended = line + stamped("\n", none)
+      prove before_link(cells) == ended
+      prove bytes_of(ended) == bytes_of(line) + ['\n']
+      a_break_makes_no_link(bytes_of(line))
+      taking_a_line(ended, more)
+    }
+  }
+}
