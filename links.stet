@@ -7,7 +7,7 @@ const legacy_link_start = "//@ sourceMappingURL="
 const data_url_start = "data:application/json;charset=utf-8;base64,"
 const blanks = ascii_set(" \t")
 
-// A quote or a backtick would make some readers ignore the link.
+// A space or a quote ends a URL for some readers, and a line break would end the comment.
 const kept_in_url = ascii_set_where(byte => byte is '!'..='~' and byte is not '\'' | '"' | '`')
 
 // Returns a copy without its old links, which ends with a link to this URL. Spaces, control
@@ -50,56 +50,36 @@ fn Output.ready_to_link(self) -> Output {
   claim has_no_link(result.text) and is_whole_lines(result.text) and result.tags_nothing_after()
 
   var out = Builder(), done = 0, index = 0
-  spec var read: [Cell] = []
   while done < @text.size {
-    invariant 0 <= done <= @text.size and out.indentation == ""
     invariant done == @text.size
-      or (end_of(@text.bytes[..done]) == Position { line: index, column: 0 }
-        and is_whole_lines(out.text))
+      or end_of(@text.bytes[..done]) == Position { line: index, column: 0 }
     invariant out.cells() + without_links(@cells()[done..]) == without_links(@cells())
     invariant every name: Text {
       out.catalog.details_of(name) == @brought_by(out.cells(), name)
     }
 
-    invariant has_no_link(out.text)
-
     line = first_line(@text[done..])
-    spec (page, written, cells) = (out.cells(), out.text, @cells()[done..done + line.size])
+    spec cells = @cells()[done..done + line.size]
     prove bytes_of(cells) == line.bytes
     proof taking_a_line(cells, @cells()[done + line.size..])
-    prove @cells()[done..] == cells + @cells()[done + line.size..]
-    proof placing_plainly(page, cells)
+    proof placing_plainly(out.cells(), cells)
     proof end_after_run(@text, done, done + line.size)
-    if not is_link(line) {
-      out.append_lines(self, done, done + line.size, index)
-      prove out.cells() == page + cells
-      prove out.text.bytes == written.bytes + line.bytes
-      proof adding_a_line(written, line)
-    }
-
+    if not is_link(line) { out.append_lines(self, done, done + line.size, index) }
     done += line.size
     index += 1
   }
 
-  prove out.cells() == without_links(@cells())
-  spec kept = out.text
   proof placing_plainly(out.cells(), stamped("\n", none))
-  proof parts_join(kept, '\n', [])
-  if not out.is_at_line_start() {
-    out.add("\n")
-    prove out.text.bytes == kept.bytes + ['\n'] + []
-  }
-
-  spec whole = out.text
-  finished = out.finish()
-  prove finished.text.bytes == whole.bytes
-  finished
+  if not out.is_at_line_start() { out.add("\n") }
+  ready = out.finish()
+  proof no_link_is_kept(@cells())
+  prove ready.text.bytes == bytes_of(before_link(@cells()))
+  ready
 }
 
 fn is_link(line: Str) -> Bool {
   claim result == reads_as_link(line)
 
-  proof skipping_blanks(line, line.bytes.skip(0, blanks))
   rest = line.trim_start_chars(blanks)
   rest.starts_with(link_start) or rest.starts_with(legacy_link_start)
 }
@@ -115,10 +95,8 @@ fn Output.with_link(take self, url: Str) -> Output {
   @text.add(link_start)
   @text.add(url)
   @text.push('\n')
-  prove @text.bytes == before.bytes + link_line(url)
   proof adding_the_link(before, url)
   proof adding_untagged_text(@text, before.size, @map.segments)
-  prove @text.bytes[..before.size] == before.bytes
   self
 }
 
@@ -154,14 +132,19 @@ internal spec fn without_links(cells: [Cell]) -> [Cell] {
   decreases cells.size
 
   if cells.size == 0 { return [] }
-  end = (cells.find_where(each => each.byte == '\n') else cells.size - 1) + 1
+  end = first_line_size(cells)
   rest = without_links(cells[end..])
   if reads_as_link(bytes_of(cells[..end])) { rest } else { cells[..end] + rest }
 }
 
-internal spec fn before_link(cells: [Cell]) -> [Cell] {
-  kept = without_links(cells)
-  if is_whole_lines(bytes_of(kept)) { kept } else { kept + stamped("\n", none) }
+spec fn first_line_size(cells: [Cell]) -> Int {
+  (cells.find_where(each => each.byte == '\n') else cells.size - 1) + 1
+}
+
+internal spec fn before_link(cells: [Cell]) -> [Cell] { ended(without_links(cells)) }
+
+spec fn ended(cells: [Cell]) -> [Cell] {
+  if is_whole_lines(bytes_of(cells)) { cells } else { cells + stamped("\n", none) }
 }
 
 // The last part is what follows the last LF.
