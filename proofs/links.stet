@@ -50,9 +50,7 @@ proof fn no_link_is_kept(cells: [Cell]) {
       text = bytes_of(ended(line))
       words = text[..text.size - 1]
       a_break_makes_no_link(words)
-      prove text == words + ['\n'] and not words.has('\n')
       prove bytes_of(before_link(cells)) == words + ['\n'] + bytes_of(before_link(rest))
-      parts_join(words, '\n', bytes_of(before_link(rest)))
     }
   }
 }
@@ -83,8 +81,6 @@ internal proof fn linking_again(cells: [Cell], url: [u8]) {
   claim before_link(before_link(cells) + link) == before_link(cells)
 
   kept_lines_stay(cells, link)
-  prove bytes_of(link) == link_line(url)
-  prove reads_as_link(link_line(url))
 }
 
 proof fn kept_lines_stay(cells: [Cell], more: [Cell]) {
