@@ -1,5 +1,5 @@
 # sourcemap
-Concatenates, indents and wraps generated text while remembering where each piece came from. You get the text, a Source Map (version 3) and lookups in both directions, and you can chain the map through those of earlier stages. A map can carry the text of its sources, to show the original line.
+Concatenates, indents and wraps generated text while remembering where each piece came from. You get the text, a Source Map (version 3) and lookups in both directions, and you can chain the map through those of earlier stages. A map can carry the text of its sources, to show the original line, and an output can end with a link to its map.
 
 Add it to a program with `stet add DIR local/sourcemap`, where DIR is this folder.
 
@@ -53,6 +53,8 @@ demo/main.stet compiles a file, minifies it, and traces a position back through 
 |-|-|
 | `indented(indent)` | A copy with its lines indented. |
 | `wrapped(opening, closing, origin)` | A copy between two fragments. |
+| `linked_to(url)` | A copy without its old links, which ends with the line `//# sourceMappingURL=` and the URL. Each byte of the URL outside `!` to `~`, and each single quote, double quote or backtick, is percent-encoded. `%` is left as it is. |
+| `linked_inline()` | The same, with a `data:` URL that holds the copy's own map in base64, with no file name. |
 
 | `SourceMap` | What it returns |
 |-|-|
@@ -81,7 +83,13 @@ demo/main.stet compiles a file, minifies it, and traces a position back through 
 - A finished map only keeps texts and marks for the sources that some position maps to. Appending, indenting, wrapping and chaining bring those of just the sources that the result's positions get from that map.
 - Chaining through a source drops that source's own text, clash and mark first, so a stage can rewrite a file under the same name.
 
-Lookups are binary searches. With a million tagged fragments or copied characters, building, indenting, composing and decoding each take under a second. `append` and an Output's methods copy, so for deep nesting, pass one Builder down. Time and memory also grow with the length of sources and names, which has no limit. A decoded map keeps a copy of its root for each source.
+**Link last, and ship the copy's map,** as in `linked = output.linked_to("bill.js.map")` and then `linked.map.encode("bill.js")`. Removing an old link moves the later lines up, so the map that you started from may no longer fit. No other call adds, removes or updates a link.
+- An old link is a line that starts with `//# sourceMappingURL=` or `//@ sourceMappingURL=`, after any spaces and tabs. It's removed whole, with its line break, wherever it is. A link that follows other text on its line stays.
+- **Such a line is removed even if it's inside a string literal,** since the text alone can't tell.
+- If what's left isn't empty and doesn't end with an LF, one is put before the link. That LF and the link map to nothing, and a source that only old links came from is dropped.
+- An inline map includes its sources' texts. To leave them out, link `Output { ..output, map: output.map.without_texts() }`.
+
+Lookups are binary searches. With a million tagged fragments or copied characters, building, indenting, composing and decoding each take under a second. Linking takes about as long as indenting, apart from encoding an inline map. `append` and an Output's methods copy, so for deep nesting, pass one Builder down. Time and memory also grow with the length of sources and names, which has no limit. A decoded map keeps a copy of its root for each source.
 
 A text is read once when it's given, for an index of 8 bytes a line, so showing a line only costs that line's length. Maps share a text and don't copy it, but `sources` and `encode` do. Two texts that were given separately are compared when they meet. Encoding, decoding and showing all the 250,000 lines of a 10 MB source takes under a second.
 
@@ -112,6 +120,14 @@ These proofs are about the position where a character starts. They share the cod
 - After chaining or renaming, each source has just what you get when the sources that its positions traced to meet. So none loses a text or a mark, and none is a clash unless different texts or a clash met there. `through` never swaps a line that the earlier stage would show for another, and nor does renaming.
 - Renaming changes only the source in each origin. That's proved in proved.stet, for any table of new names.
 
+**Linking**
+- A linked copy is the lines that aren't old links, in order and with every character's origin, and then an LF if one is needed, and the link. Those two map to nothing. It has the text, clash and mark of just the sources that the kept characters come from.
+- The link has your URL, escaped as above, or the standard base64 of what `encode` gives for the copy's map.
+- The copy has exactly one line that's a link, and it's the last, whatever the URL.
+- After a link in either form, `linked_to` gives the same text, origins, source texts and marks as it would have without that link. So does `linked_inline`, up to where its link starts. Both are proved in proved.stet.
+
+Like the proofs about building, these are about the position where a character starts.
+
 **Encoding and decoding.** These proofs compare the code with standard.stet, which is a plain reader of the format that calls none of the package's code.
 - For every map, `encode` writes JSON in which that reader finds the map's own answer at every position, with sources and names spelled exactly. So does a reader that searches back through earlier lines.
 - Once the JSON's fields are read, `decode` accepts just the version 3 maps that have no sections, whose root has at most 1,024 bytes, and that the plain reader accepts. It gives that reader's answer at every position. No index or sum can fail while it reads the mappings.
@@ -126,9 +142,11 @@ All the proofs are about calls that return.
 - That the JSON's fields have the right names, and that `decode` reads the fields that `encode` wrote. That's the one step of a round trip that isn't proved, and it's tested with odd, long and generated sources, names and texts.
 - Reading `sourcesContent`, `ignoreList` and `x_google_ignoreList` from the JSON: what's skipped, which list counts, and that nothing in them stops a map from decoding.
 - That a rule for renaming is called once for each source.
+- That an inline link is the same byte for byte, whether or not the output was linked before.
+- That linking never panics.
 - Which `DecodeError` a bad map gets, and its offset.
 - The origin of a character's second column, and of the columns past a line break.
 - That neighbors with the same origin are one span, and that an encoded map is compact.
-- Speed, by a million fragments and a million copied characters in test/large.stet, by many small calls beside a large map in test/repeated.stet, and by a large text and many sources in test/texts.stet.
+- Speed, by a million fragments and a million copied characters in test/large.stet, by many small calls beside a large map in test/repeated.stet, by a large text and many sources in test/texts.stet, and by many old links and large inline maps in test/links.stet.
 
 Checked at run time, by a panic: that an indent has no LF, that a copy doesn't count past line or column 2^56, and that JSON which `decode` has accepted can be read again for its texts.
