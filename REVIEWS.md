@@ -1,0 +1,23 @@
+# Reviews
+
+## 2027-01-07, at 19b72d0: no bug found
+
+### What I tried
+All of it went through callers that added the package as the README says, and aren't committed.
+- 6,000 random sequences of 14 steps, against a separate model in Python. They mixed building, decoding, indenting, wrapping, chaining, renaming, texts, marks and both kinds of link. The texts had CRs, NULs, emoji, U+2028, byte-order marks and whole and partial links, and the decoded maps had unsorted and tied segments, and null and repeated sources. Every text, origin, shown line, list of sources and encoded map agreed. Each reverse lookup found the position that led to it, and a second inline link was the same byte for byte.
+- 31 real maps (glob's and underscore's), each decoded, indented and linked inline. All agreed with the model.
+- Node 20 as an outside reader. It gave the same answer at all of 978,344 positions in real and random maps, and `--enable-source-maps` followed an inline link to the right line.
+- 20 odd JSON documents. None caused a panic. A repeated `version`, a null name and a leading `)]}'` are each refused with an error.
+- Times at three sizes, up to 1.6 million sources or tied, descending or same-line segments, 4.8 million copied characters and a 160 MB source. They all grew about in step with the input.
+
+### For the owner to decide
+Each of these follows README.md or NOTES.md, so none is a bug, but each could hurt a user. The worst is first.
+1. **Linking can delete the code that follows a library's link.** Real files, such as glob's, end with a link and no LF. Append `"a();\n//# sourceMappingURL=a.js.map"` and then `"b();\nc();\n"`. `b();` lands in the comment, and linking then removes it with no trace: what's left is `"a();\nc();\n"`. The same happens after a lone CR: `"a();\n//# sourceMappingURL=x\rb();\rc();\r"` keeps only `a();`, though JavaScript would have run all three. Should the README tell a bundler to add an LF after each library, and should an old link end at a CR?
+2. **Linking can remove the end of a string or a comment.** `"/*\n//# sourceMappingURL=x */\nb();\n"` becomes `"/*\nb();\n"`, which no longer parses. A template literal that closes on such a line loses its backtick too. The README warns of strings, but not of comments.
+3. **A position can show another file's line.** Append an "index.ts" with no text, and a different "index.ts" with the text "C". Both show "C", and no clash is listed. A known clash ends the same way once it's saved: append the texts "A" and "B" under that name, encode, decode, and append "C". All three show "C".
+4. **A lone CR or U+2028 shifts a stack trace without warning.** Tag `"var s = \"a\u{2028}b\";\n"`, a `throw` and one more line as lines 1, 2 and 3 of a source. Node blames line 3. The README says to escape them, but a bundler appends text that it didn't write.
+5. **Indenting changes a string of several lines.** ``"`a\nb`"``, indented by two spaces, has the value `"a\n  b"`.
+6. **`add_copied_lines` and then chaining can lose every origin.** `"  f();\n"`, indented by the earlier stage and copied by lines, gives an empty map.
+7. **Equal texts that were given separately can be compared on every append.** Give two small outputs the same 10 MB source text, one call each. Appending them in turn 10,000 times takes 9 s, against 2 ms for 5,000 of one and then 5,000 of the other.
+8. **A published map can name unused files.** A decoded map with the source "secret/a.ts", the name "secretName" and no mappings lists no sources, but `without_texts().encode()` still writes both.
+9. **A line of 2^31 or more can be misread, and not just refused.** Node reads source line 2^31 + 5 as line 5.
