@@ -94,53 +94,51 @@ Lookups are binary searches. With a million tagged fragments or copied character
 A text is read once when it's given, for an index of 8 bytes a line, so showing a line only costs that line's length. Maps share a text and don't copy it, but `sources` and `encode` do. Two texts that were given separately are compared when they meet. Encoding, decoding and showing all the 250,000 lines of a 10 MB source takes under a second.
 
 ## What's proved
+All the proofs are about calls that return. A character's origin here is the one at its first column. The proofs use the code's own table of how many columns a character takes, which is tested against the standard library. Most claims are beside the code, and those about several calls are in proved.stet.
+
 **Building**
 - Each character given to `add` or `add_line` maps to its fragment's origin, or to nothing if it has none.
 - Each one given to `add_copied` maps to its own line and column in the source, and only the first has the name. Each one given to `add_copied_lines` maps to its own line, at the column where the copy of that line starts.
 - `append`, and an Output's `indented` and `wrapped`, keep every character's origin.
-- Those calls write their text in order, with only the indentation added, and that maps to nothing.
+- All those calls write their text in order, and add only the indentation, which maps to nothing.
 - `space_or_break` adds one untagged space if the next fragment's first line would fit, and otherwise one untagged line break. It adds nothing at the start of a line.
-- `Builder.indented` calls its body once, with the text and origins so far, and with its indent after the outer ones. It keeps what the body wrote, and puts the indentation back, even if the body fails. That's proved in proved.stet, for a body that may leave any builder at all.
+- `Builder.indented` calls its body once, with the text and origins so far, and with its indent after the outer ones. It keeps what the body wrote, and puts the indentation back, even if the body fails.
 - No other method of a Builder changes an earlier character or its origin. Nothing maps past the end of the text that `finish` returns.
-
-These proofs are about the position where a character starts. They share the code's table of how many columns a character takes, which is tested against the standard library.
 
 **Looking up**
 - At every position, a composed map gives the same answer as its stages in turn.
-- If you copy a stage's whole output with `add_copied`, from line 0 and column 0, and chain it with `through`, each character has the origin that `append` would have given it. That's proved in proved.stet, after any earlier text and under any indentation.
+- If you copy a stage's whole output with `add_copied`, from line 0 and column 0, and chain it with `through`, each character has the origin that `append` would have given it. That holds after any earlier text and under any indentation.
 - `spans_from` and `spans_from_line` cover exactly the positions that `origin_at` maps to that place or line. The spans go by their column in the source, and then by the output's order.
 
 **Texts and marks**
 - When two sources meet, the result is as "One name is one source" says, whatever the order.
 - Giving a source a text or a mark changes no other source, and no origin. `without_texts` removes just the texts and clashes.
-- No map has a text, a clash or a mark for a source that no position maps to, and `finish` keeps all the others.
+- No map has a text, a clash or a mark for a source that no position maps to, and `finish` keeps those of every other source.
 - `sources` lists exactly the sources that some position maps to, once each and in order, with their own texts and marks.
 - `source_line_at` gives the origin's line, as splitting its source's text at each LF would, less a CR before the LF.
 - `append`, and an Output's `indented` and `wrapped`, bring the text, clash and mark of just the sources that the output's characters come from.
-- After chaining or renaming, each source has just what you get when the sources that its positions traced to meet. So none loses a text or a mark, and none is a clash unless different texts or a clash met there. `through` never swaps a line that the earlier stage would show for another, and nor does renaming.
-- Renaming changes only the source in each origin. That's proved in proved.stet, for any table of new names.
+- Chaining and renaming keep the text and mark of each source that a position traces to. If several end up under one name, they meet, and that's the only way that a new clash arises.
+- If the earlier stage shows a line, `through` shows the same line, unless a clash hides it. So does a renamed map.
+- Renaming changes only the source in each origin.
 
 **Linking**
-- A linked copy is the lines that aren't old links, in order and with every character's origin, and then an LF if one is needed, and the link. Those two map to nothing. It has the text, clash and mark of just the sources that the kept characters come from.
+- A linked copy keeps the lines that aren't old links, in order and with every character's origin. It adds only the link, and an LF before it if one is needed. Both map to nothing.
+- The copy has the text, clash and mark of just the sources that the kept characters come from.
 - The link has your URL, escaped as above, or the standard base64 of what `encode` gives for the copy's map.
 - The copy has exactly one line that's a link, and it's the last, whatever the URL.
-- After a link in either form, `linked_to` gives the same text, origins, source texts and marks as it would have without that link. So does `linked_inline`, up to where its link starts. Both are proved in proved.stet.
+- Linking a linked output gives the same text, origins, source texts and marks as if the first link had never been asked for. For a new link that's inline, that's proved up to where the link starts, and only tested for the link itself.
 
-Like the proofs about building, these are about the position where a character starts.
-
-**Encoding and decoding.** These proofs compare the code with standard.stet, which is a plain reader of the format that calls none of the package's code.
+**Encoding and decoding.** Positions are compared with standard.stet, which is a plain reader of the format that calls none of the package's code. The proofs about `decode` start once the JSON's fields have been read. Reading them is the one step of a round trip that's only tested.
 - For every map, `encode` writes JSON in which that reader finds the map's own answer at every position, with sources and names spelled exactly. So does a reader that searches back through earlier lines.
-- Once the JSON's fields are read, `decode` accepts just the version 3 maps that have no sections, whose root has at most 1,024 bytes, and that the plain reader accepts. It gives that reader's answer at every position. No index or sum can fail while it reads the mappings.
-- `encode` writes each source's text and mark at that source's index, with null for no text or a clash, and the marks ascending. It leaves out a field that would say nothing.
-- Once the JSON's texts and marks are read, `decode` gives each source that's used just those that are listed under its name. This and the last are stated beside the code, since standard.stet only reads positions.
+- `encode` writes each source's text and mark at that source's index, with null for no text or a clash, and the marks ascending. It leaves out `sourcesContent` if there's no text, and `ignoreList` if there's no mark.
+- `decode` accepts just the version 3 maps that have no sections, whose root has at most 1,024 bytes, and that the plain reader accepts. It gives that reader's answer at every position. No index or sum can fail while it reads the mappings.
+- `decode` gives each used source just the texts and marks that it found for that name, and they meet if the name is listed twice. Finding which text and mark belong to which source is only tested.
 - Apart from the texts in `sourcesContent`, a decoded map keeps no more text than the JSON's sources and names, and 1,025 bytes for each source. A root that's too long is never put in front of a source.
-
-All the proofs are about calls that return.
 
 ## What's only tested
 - That standard.stet is the format that other tools use. The tests have samples that were worked by hand, and a second reader, but no browser or debugger. standard.stet is more lenient than some readers, since it allows empty segments, padded numbers and numbers up to 2^56.
-- That the JSON's fields have the right names, and that `decode` reads the fields that `encode` wrote. That's the one step of a round trip that isn't proved, and it's tested with odd, long and generated sources, names and texts.
-- Reading `sourcesContent`, `ignoreList` and `x_google_ignoreList` from the JSON: what's skipped, which list counts, and that nothing in them stops a map from decoding.
+- That the JSON's fields have the right names, and that `decode` reads the fields that `encode` wrote. That's tested with odd, long and generated sources, names and texts.
+- Reading `sourcesContent`, `ignoreList` and `x_google_ignoreList` from the JSON: which source each entry belongs to, what's skipped, which list counts, and that nothing in them stops a map from decoding.
 - That a rule for renaming is called once for each source.
 - That an inline link is the same byte for byte, whether or not the output was linked before.
 - That linking never panics.
