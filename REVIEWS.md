@@ -21,3 +21,26 @@ Each of these follows README.md or NOTES.md, so none is a bug, but each could hu
 7. **Equal texts that were given separately can be compared on every append.** Give two small outputs the same 10 MB source text, one call each. Appending them in turn 10,000 times takes 9 s, against 2 ms for 5,000 of one and then 5,000 of the other.
 8. **A published map can name unused files.** A decoded map with the source "secret/a.ts", the name "secretName" and no mappings lists no sources, but `without_texts().encode()` still writes both.
 9. **A line of 2^31 or more can be misread, and not just refused.** Node reads source line 2^31 + 5 as line 5.
+
+## 2027-01-07, at 44d3acb: no bug found
+
+### What I tried
+I looked where the review above didn't, through callers that aren't committed. Python was the only outside reader.
+- 20,000 pipelines of six stages, built from a known answer, since each token spelled its own origin. The stages reordered, dropped and repeated tokens, broke lines, nested indents whose bodies failed, and rewrote a file under the same name. Chaining from either end gave the same encoded map. All 65 million lookups and shown lines were right, including second columns and those past a line break, and each token's spans were exactly its copies.
+- 100,000 valid maps in odd JSON, against Python's reader. They had escaped and look-alike keys, repeated and mistyped lists of texts and marks, halves of surrogate pairs, and indexes of up to 900 digits. Every origin, text and mark agreed.
+- 50,000 mappings, about half of them bad, with numbers around 2^56. Each got the right answer on acceptance, and each refusal the right error and offset.
+- 400 tasks, eight at a time, that indented and linked one shared output and gave their copies other texts. None disturbed another.
+- A 2.2 GB source text, which was encoded and decoded exactly.
+- Times for other ways of calling: giving 4,000 sources their texts one call at a time, chaining 4,000 stages at once, nesting 4,000 deep, and chaining two maps that hold equal texts. None took over 0.2 s. A million fragments with shuffled origins and distinct names took under 0.5 s to indent, link, chain or decode.
+
+### For the owner to decide
+These are in addition to the nine above. Each follows README.md or NOTES.md, so none is a bug. The worst is first.
+1. **A map without texts can still ship with the source.** Link an output inline, and then append it with `map.without_texts()`. Its text still holds the whole source in base64. Linking again removes that, unless the line was indented by "// " first. Should the README warn of this beside `without_texts`?
+2. **Chaining does nothing, without warning, if the name is spelled another way.** A minifier's map lists "./a.js", or "a.js" under the root "/". After `through("a.js", earlier)`, its positions still point into the intermediate file. Only NOTES.md says so.
+3. **Chaining loses a minifier's names.** The last stage names a position "total", and the earlier stage's map has no names. The composed origin has none, so a debugger can't give the variable its name back. Should the later name be kept when the earlier stage has none?
+4. **The wrong line is shown if a source has a U+2028 and another tool wrote the map.** JavaScript counts `fail();` in `"/*\u{2028}*/\nfail();\nok();"` as line 2, from 0. A decoded map that points there shows `ok();`. The README only warns of such breaks in generated text.
+5. **A library's byte-order mark shifts its first line by a column.** Wrap `"\u{feff}a;b;"` with a map that doesn't count the mark, `AAAA,EACA`. The first `;` then has `b`'s origin. In a minified library, that's the last character of every token. `io.read_text` keeps the mark.
+6. **`space_or_break` can change what JavaScript does.** Between `return` and `total`, at width 8, it gives `"return\ntotal"`, which returns nothing.
+7. **A root is put in front of a full URL.** The source "webpack:///a.ts" under the root "src" becomes "src/webpack:///a.ts", and is encoded that way.
+8. **A long source name is paid for at every segment.** A 1.5 MB map with a 1 MB `data:` URL as its source and 100,000 segments takes 4 s to indent, and the time grows with the square of the map's size. That matters if the map comes from a stranger.
+9. **`add_copied` needs a lot of memory for a large library.** Copying 10 MB and linking it takes 3 s and 1.7 GB.
