@@ -56,6 +56,17 @@ test "a lone CR neither starts nor ends an old link" {
   expect untagged("//# sourceMappingURL=x\ra\nb").linked_to("m").text == "b\n{link("m")}"
 }
 
+fn expect_to_stay(text: Str, gap: Str = "") {
+  linked = untagged(text).linked_to("m")
+  expect linked.text == text + gap + link("m")
+  expect linked.linked_to("m").text == linked.text
+}
+
+test "a line stays if an engine would start another inside it" {
+  expect_to_stay("a();\n//# sourceMappingURL=x\rb();\rc();\r", gap: "\n")
+  expect_to_stay(link("x" + each("\u{2028}", "\u{2029}") + "b();"))
+}
+
 // Only an old link comes from "b", and "c" has both an old link and a line that stays.
 fn bundle() -> Output {
   built((edit out) => {
