@@ -67,6 +67,21 @@ test "a line stays if an engine would start another inside it" {
   expect_to_stay(link("x" + each("\u{2028}", "\u{2029}") + "b();"))
 }
 
+test "a line stays if it may end a comment or a string" {
+  expect_to_stay("/*\n{link("x */")}b();\n")
+  expect_to_stay("/*\n{link("x*/")}")
+  expect_to_stay("s = `\n{link("$\{u}`;")}f();\n")
+  expect_to_stay(link("x';"))
+  expect_to_stay("//@ sourceMappingURL=x\";\n")
+}
+
+test "other old links go, and a new one can't end a comment" {
+  text = "a\r\n{link("one.map\r")}  {link("my é*.map ")}b\n//# sourceMappingURL=two.map\r"
+  linked = untagged(text).linked_to("a*/b.map")
+  expect linked.text == "a\r\nb\n{link("a%2A/b.map")}"
+  expect linked.linked_to("m").text == "a\r\nb\n{link("m")}"
+}
+
 // Only an old link comes from "b", and "c" has both an old link and a line that stays.
 fn bundle() -> Output {
   built((edit out) => {
@@ -125,6 +140,20 @@ test "an inline link holds the copy's map, which has nothing of the old links" {
   expect encoded == output.map.encode() and not encoded.contains("text of b")
   expect picture(Output { text: "x\n😀y\n//", map: SourceMap.decode(encoded) })
     == ["a", "ccc", ".."]
+}
+
+test "a line that stays though it starts like a link keeps its origin" {
+  output = built((edit out) => {
+    out.add(link("old.map"), origin("gone"))
+    out.add("/*\n")
+    out.add(link("x */"), origin("s", 4))
+    out.add("b();\n", origin("s", 5))
+    for source in ["gone", "s"] { out.add_source_text(source, "text of {source}") }
+  }).linked_inline()
+
+  map = each(output.map, SourceMap.decode(inlined(output, "/*\n{link("x */")}b();\n")))
+  expect map.origin_at(at(1, 0)) == origin("s", 4) and map.origin_at(at(2, 0)) == origin("s", 5)
+  expect map.sources() == [listed("s", :known("text of s"))]
 }
 
 test "linking again replaces the link, in either form" {
