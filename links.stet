@@ -110,21 +110,41 @@ internal spec fn data_url(encoded: [u8]) -> [u8] {
 }
 
 internal spec fn escaped(url: [u8]) -> [u8] {
-  claim not result.has('\n')
+  claim is_plain_url(result)
 
   byte = url.first() else return []
   digits = "0123456789ABCDEF".bytes
-  if byte < '!' or byte > '~' or byte == '\'' or byte == '"' or byte == '`' {
+  if byte < '!' or byte > '~' or byte == '\'' or byte == '"' or byte == '`' or byte == '*' {
     ['%', digits[byte / 16], digits[byte % 16]] + escaped(url[1..])
   } else {
     [byte] + escaped(url[1..])
   }
 }
 
+internal spec fn is_plain_url(url: [u8]) -> Bool {
+  every byte in url { '!' <= byte <= '~' and byte is not '\'' | '"' | '`' | '*' }
+}
+
 internal spec fn reads_as_link(line: [u8]) -> Bool {
-  if line.size > 0 and line[0] is ' ' | '\t' { return reads_as_link(line[1..]) }
+  starts_like_link(line) and not holds_an_ending(without_last(without_last(line, '\n'), '\r'))
+}
+
+spec fn starts_like_link(line: [u8]) -> Bool {
+  if line.size > 0 and line[0] is ' ' | '\t' { return starts_like_link(line[1..]) }
   "//# sourceMappingURL=".bytes.is_prefix_of(line)
     or "//@ sourceMappingURL=".bytes.is_prefix_of(line)
+}
+
+// Whether an engine might take something in it for the end of a line, a string or a comment.
+spec fn holds_an_ending(text: [u8]) -> Bool {
+  (any byte in text { byte is '\r' | '\'' | '"' | '`' })
+    or text.contains("\u{2028}")
+    or text.contains("\u{2029}")
+    or text.contains("*/")
+}
+
+spec fn without_last(text: [u8], byte: u8) -> [u8] {
+  if text.last() == byte { text[..text.size - 1] } else { text }
 }
 
 // The lines that aren't links, each with its LF if it has one.

@@ -18,6 +18,17 @@ table Piece | text: Str {
   line_feed | "\n"
   crlf      | "\r\n"
   lone_cr   | "\r"
+  open_link | "\n//# sourceMappingURL=x"
+  separator | "\u{2028}"
+  paragraph | "\u{2029}"
+  single    | "'"
+  double    | "\""
+  backtick  | "`"
+  star      | "*"
+  slash     | "/"
+  comment   | "/*"
+  uncomment | "*/"
+  call      | "f();"
 }
 
 data Fragment { piece: Piece, source: Small? }
@@ -43,14 +54,16 @@ fn text_of(page: [Cell]) -> Text { page.map(cell => "{cell.char}").join("") }
 
 fn is_link(line: Str) -> Bool {
   if line.starts_with(" ") or line.starts_with("\t") { return is_link(line[1..]) }
+  words = line.trim_suffix("\n").trim_suffix("\r")
   ["#", "@"].any(sign => line.starts_with("//{sign} sourceMappingURL="))
+    and not ["\r", "\u{2028}", "\u{2029}", "'", "\"", "`", "*/"].any(part => words.contains(part))
 }
 
 fn escaped(url: Str) -> Text {
   digits = "0123456789ABCDEF"
   url.bytes
     .map(byte => {
-      if byte < 33 or byte > 126 or "'\"`".bytes.has(byte) {
+      if byte < 33 or byte > 126 or "'\"`*".bytes.has(byte) {
         "%{Char(digits[byte / 16])}{Char(digits[byte % 16])}"
       } else {
         "{Char(byte)}"
@@ -101,4 +114,43 @@ test "only the last line is a link, and an earlier link leaves no trace" (
   lines = once.text.split_inclusive('\n')
   expect lines.find_where(is_link) == lines.size - 1 and once.text.ends_with("\n")
   expect link_either_way(link_either_way(output, first), second).text == once.text
+}
+
+// The rest knows nothing of links. It reads a text roughly as an engine would.
+
+type Place = code | line_comment | block_comment | string(Char)
+
+// Returns what's outside comments and strings, without its spacing, and where the text ends up.
+fn code_in(text: Str) -> (Text, Place) {
+  chars = text.char_list()
+  var code = "", place = Place.code, at = 0
+  while at < chars.size {
+    (char, next) = (chars[at], chars.get(at + 1))
+    ends_line = char is '\n' | '\r' | '\u{2028}' | '\u{2029}'
+    at += 1
+    match place {
+      :code if char == '/' and next == '/' => place = :line_comment
+      :code if char == '/' and next == '*' => (place, at) = (:block_comment, at + 1)
+      :code if char is '\'' | '"' | '`' => place = :string(char)
+      :code => if not ends_line and not char.is_space() { code.push_char(char) }
+      :line_comment => if ends_line { place = :code }
+      :block_comment => if char == '*' and next == '/' { (place, at) = (:code, at + 1) }
+      :string(quote) => if char == quote { place = :code }
+    }
+  }
+
+  (code, place)
+}
+
+fn spelled(pieces: [Piece]) -> Text { pieces.map(piece => piece.text).join("") }
+
+test "linking changes no code, and opens or closes no comment or string" (
+  before: List<Piece>,
+  inside: List<Piece>,
+  url: List<Piece>?,
+) {
+  opening = each("", "/*", "'", "\"", "`")
+  text = "{spelled(before)}{opening}\n//# sourceMappingURL={spelled(inside)}"
+  output = link_either_way(built((edit out) => out.add(text)), url.map(pieces => spelled(pieces)))
+  expect code_in(output.text) == code_in("{text}\n")
 }
