@@ -15,7 +15,7 @@ None.
 9. However I append, indent, wrap, link, rename or chain, a position keeps the text of the source that it traces to, unless a different text meets it under one name. Then it shows neither, whatever the order.
 10. Encoding and decoding keep every text exactly, and every mark.
 11. A finished map keeps texts and marks only for the sources that some position maps to.
-12. A linked copy has exactly one line that's a link, and it's the last, whatever URL I give.
+12. Linking removes only links, and the copy has exactly one, which is its last line, whatever URL I give.
 13. Linking a linked output gives the same text as if the first link had never been asked for.
 
 ## Other rules
@@ -44,7 +44,7 @@ None.
 - Those three fields are read as JavaScript would: if one is repeated, the last counts, and 2.0 and 2e0 are the index 2, while "2" isn't. Half of a surrogate pair in a text is read as U+FFFD.
 - A decoded map's null sources all have the empty name, so their texts and marks meet.
 - A link is one line: `//# sourceMappingURL=`, a URL and an LF. An LF is put before it if the text that's left isn't empty and doesn't end with one. Linking never fails, and takes about as long as indenting, apart from encoding an inline map.
-- In a URL that I give, each byte outside "!" to "~", and each single quote, double quote or backtick, is written as "%" and two capital hex digits. "%" is written as given, and the URL may be empty.
-- An old link is a line that starts with `//# sourceMappingURL=` or `//@ sourceMappingURL=`, after any spaces and tabs. Linking removes it whole, with its line break, wherever it is. Since only LF ends a line, text after a lone CR goes with the link before it, and a link after one stays.
+- In a URL that I give, each byte outside "!" to "~", and each single quote, double quote, backtick or "*", is written as "%" and two capital hex digits. "%" is written as given, and the URL may be empty.
+- An old link is a line that starts with `//# sourceMappingURL=` or `//@ sourceMappingURL=`, after any spaces and tabs. It isn't one if, without its LF and then one CR at its end, it holds a CR, U+2028, U+2029, a single quote, a double quote, a backtick or `*/`. Such a line stays whole, with its origins. Linking removes an old link whole, with its line break, wherever it is. Since only LF ends a line, a link after a lone CR stays.
 - A linked copy has its own map, in which the lines after an old link have moved up. A source that only old links came from is dropped, with its text and mark.
 - An inline link holds the copy's map, and not that of the output that I started from. It's encoded with no file name, in standard base64 with padding, after `data:application/json;charset=utf-8;base64,`.

@@ -53,7 +53,7 @@ demo/main.stet compiles a file, minifies it, and traces a position back through 
 |-|-|
 | `indented(indent)` | A copy with its lines indented. |
 | `wrapped(opening, closing, origin)` | A copy between two fragments. |
-| `linked_to(url)` | A copy without its old links, which ends with the line `//# sourceMappingURL=` and the URL. Each byte of the URL outside `!` to `~`, and each single quote, double quote or backtick, is percent-encoded. `%` is left as it is. |
+| `linked_to(url)` | A copy without its old links, which ends with the line `//# sourceMappingURL=` and the URL. Each byte of the URL outside `!` to `~`, and each single quote, double quote, backtick or `*`, is percent-encoded. `%` is left as it is. |
 | `linked_inline()` | The same, with a `data:` URL that holds the copy's own map in base64, with no file name. |
 
 | `SourceMap` | What it returns |
@@ -85,7 +85,9 @@ demo/main.stet compiles a file, minifies it, and traces a position back through 
 
 **Link last, and ship the copy's map,** as in `linked = output.linked_to("bill.js.map")` and then `linked.map.encode("bill.js")`. Removing an old link moves the later lines up, so the map that you started from may no longer fit. No other call adds, removes or updates a link.
 - An old link is a line that starts with `//# sourceMappingURL=` or `//@ sourceMappingURL=`, after any spaces and tabs. It's removed whole, with its line break, wherever it is. A link that follows other text on its line stays.
-- **Such a line is removed even if it's inside a string literal,** since the text alone can't tell.
+- A line isn't a link if it holds a CR, U+2028, U+2029, a single quote, a double quote, a backtick or `*/`, since code may follow those. It stays whole, with its origins. One CR at its end, before any LF, doesn't count.
+- **A plain link is removed even if it's inside a string or a comment,** since the text alone can't tell.
+- **Put an LF after each library that you append,** as in `out.append(library)` and then `out.add_line()`. Many end with a link and no LF. Code that's appended straight after one is on the link's line, and is removed with it.
 - If what's left isn't empty and doesn't end with an LF, one is put before the link. That LF and the link map to nothing, and a source that only old links came from is dropped.
 - An inline map includes its sources' texts. To leave them out, link `Output { ..output, map: output.map.without_texts() }`.
 

@@ -6,12 +6,14 @@ const link_start = "//# sourceMappingURL="
 const legacy_link_start = "//@ sourceMappingURL="
 const data_url_start = "data:application/json;charset=utf-8;base64,"
 const blanks = ascii_set(" \t")
+const cr_and_quotes = ascii_set("\r'\"`")
 
-// A space or a quote ends a URL for some readers, and a line break would end the comment.
-const kept_in_url = ascii_set_where(byte => byte is '!'..='~' and byte is not '\'' | '"' | '`')
+// A space or a quote ends a URL for some readers, and a line break or "*/" would end a comment.
+const kept_in_url =
+  ascii_set_where(byte => byte is '!'..='~' and byte is not '\'' | '"' | '`' | '*')
 
 // Returns a copy without its old links, which ends with a link to this URL. Spaces, control
-// characters, quotes, backticks and whatever isn't ASCII are percent-encoded, but "%" isn't.
+// characters, quotes, backticks, "*" and whatever isn't ASCII are percent-encoded, but "%" isn't.
 pub fn Output.linked_to(self, url: Str) -> Output {
   claim result.cells() == before_link(@cells()) + stamped(link_line(escaped(url)), none)
   claim every name: Text {
@@ -81,13 +83,24 @@ fn is_link(line: Str) -> Bool {
   claim result == reads_as_link(line)
 
   rest = line.trim_start_chars(blanks)
-  rest.starts_with(link_start) or rest.starts_with(legacy_link_start)
+  (rest.starts_with(link_start) or rest.starts_with(legacy_link_start))
+    and not may_hold_code(line.trim_suffix("\n").trim_suffix("\r"))
+}
+
+// Whether an engine might see a line, a string or a comment end in this text, so that code follows.
+fn may_hold_code(text: Str) -> Bool {
+  claim result == holds_an_ending(text)
+
+  text.bytes.find_in(cr_and_quotes) is not none
+    or text.contains("\u{2028}")
+    or text.contains("\u{2029}")
+    or text.contains("*/")
 }
 
 // A built map tags nothing past its text, so it needs no change for the link to be untagged.
 fn Output.with_link(take self, url: Str) -> Output {
   proved require has_no_link(@text) and is_whole_lines(@text) and @tags_nothing_after()
-  proved require not url.bytes.has('\n')
+  proved require is_plain_url(url)
   claim result.cells() == (old self).cells() + stamped(link_line(url), none)
   claim identical(result.map, old @map) and ends_with_its_only_link(result.text)
 
@@ -135,7 +148,6 @@ spec fn starts_like_link(line: [u8]) -> Bool {
     or "//@ sourceMappingURL=".bytes.is_prefix_of(line)
 }
 
-// Whether an engine might take something in it for the end of a line, a string or a comment.
 spec fn holds_an_ending(text: [u8]) -> Bool {
   (any byte in text { byte is '\r' | '\'' | '"' | '`' })
     or text.contains("\u{2028}")

@@ -9,9 +9,22 @@ proof fn escaping(url: [u8]) {
 }
 
 proof fn a_break_makes_no_link(line: [u8]) {
-  claim reads_as_link(line + ['\n']) == reads_as_link(line)
+  claim starts_like_link(line + ['\n']) == starts_like_link(line)
+  claim line.last() == '\n' or reads_as_link(line + ['\n']) == reads_as_link(line)
 
   if line.size > 0 { a_break_makes_no_link(line[1..]) }
+}
+
+proof fn a_plain_url_makes_a_link(url: [u8]) {
+  require is_plain_url(url)
+
+  spec words = "//# sourceMappingURL=".bytes + url
+  claim reads_as_link(words) and reads_as_link(link_line(url)) and not words.has('\n')
+
+  prove is_plain_url(url)
+    and every byte in words { ' ' <= byte <= '~' and byte is not '\'' | '"' | '`' | '*' }
+  prove not holds_an_ending(words)
+  a_break_makes_no_link(words)
 }
 
 proof fn taking_a_line(line: [Cell], rest: [Cell]) {
@@ -56,8 +69,10 @@ proof fn no_link_is_kept(cells: [Cell]) {
 }
 
 proof fn adding_the_link(text: [u8], url: [u8]) {
-  require has_no_link(text), is_whole_lines(text), not url.has('\n')
+  require has_no_link(text), is_whole_lines(text), is_plain_url(url)
   claim ends_with_its_only_link(text + link_line(url))
+
+  a_plain_url_makes_a_link(url)
 }
 
 proof fn adding_untagged_text(text: [u8], start: Int, segments: Segments) {
@@ -74,12 +89,13 @@ proof fn adding_untagged_text(text: [u8], start: Int, segments: Segments) {
 
 // Removing links a second time takes off the new link, and nothing else.
 internal proof fn linking_again(cells: [Cell], url: [u8]) {
-  require not url.has('\n')
+  require is_plain_url(url)
 
   spec link = stamped(link_line(url), none)
   claim without_links(before_link(cells) + link) == before_link(cells)
   claim before_link(before_link(cells) + link) == before_link(cells)
 
+  a_plain_url_makes_a_link(url)
   kept_lines_stay(cells, link)
 }
 

@@ -50,10 +50,9 @@ test "a line that only looks like a link stays" {
   expect untagged(other).linked_to("m").text == "{other}\n{link("m")}"
 }
 
-test "a lone CR neither starts nor ends an old link" {
+test "a lone CR doesn't start an old link" {
   kept = each("\r", "a\r") + link("x")
   expect untagged(kept).linked_to("m").text == kept + link("m")
-  expect untagged("//# sourceMappingURL=x\ra\nb").linked_to("m").text == "b\n{link("m")}"
 }
 
 fn expect_to_stay(text: Str, gap: Str = "") {
@@ -64,6 +63,8 @@ fn expect_to_stay(text: Str, gap: Str = "") {
 
 test "a line stays if an engine would start another inside it" {
   expect_to_stay("a();\n//# sourceMappingURL=x\rb();\rc();\r", gap: "\n")
+  expect_to_stay("//# sourceMappingURL=x\ra\nb", gap: "\n")
+  expect_to_stay(link("x\r\r"))
   expect_to_stay(link("x" + each("\u{2028}", "\u{2029}") + "b();"))
 }
 
