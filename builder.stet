@@ -11,7 +11,7 @@ import ./cells {
 import ./details { Catalog, Details }
 import ./maps { SourceMap }
 import ./positions { Origin, Position, columns_for, width }
-import ./segments { Segments }
+import ./segments { Segments, Tag }
 
 pub data Output { text: Text, map: SourceMap }
 
@@ -63,14 +63,17 @@ pub fn Builder.new() -> Builder {
 pub fn Builder.add(edit self, fragment: Str, origin: Origin? = none) {
   claim @cells() == placed((old self).cells(), @indentation, stamped(fragment, origin))
 
+  if fragment.is_empty() { return }
   spec (page, cells) = (@cells(), stamped(fragment, origin))
+  tag: Tag? = if origin is some(known) { @tag_for(known) } else { none }
   var done = 0
   while done < fragment.size {
     // Placing a line at a time comes to the same as placing a byte at a time.
     invariant 0 <= done <= cells.size and @cells() == placed(page, @indentation, cells[..done])
+    invariant @segments.lists(tag) and @segments.resolve(tag) == origin
 
     line = first_line(fragment[done..])
-    @add_run(line, origin)
+    @add_run(line, tag)
     prove stamped(line, origin) == cells[done..done + line.size]
     proof placing_in_parts(page, @indentation, cells, done, done + line.size)
     done += line.size
@@ -92,19 +95,22 @@ pub fn Builder.add_copied(edit self, text: Str, start: Origin) {
   require fits_in_source(text, start)
   claim @cells() == placed((old self).cells(), @indentation, copied(text, start))
 
+  if text.is_empty() { return }
   spec (page, cells) = (@cells(), copied(text, start))
+  first = @tag_for(start)
   var done = 0, position = Position { line: 0, column: 0 }
   while done < text.size {
     // The position is in the copied text, so the builder's indentation doesn't count.
     invariant 0 <= done <= text.size and position == end_of(text.bytes[..done])
     invariant @cells() == placed(page, @indentation, cells[..done])
+    invariant @segments.resolve(first) == start
 
     character = first_columns(text[done..], 1)
     if done == 0 {
-      @add_run(character, start)
+      @add_run(character, first)
     } else {
       column = if position.line == 0 { start.column + position.column } else { position.column }
-      @add_run(character, Origin { source: start.source, line: start.line + position.line, column })
+      @add_run(character, Tag { ..first, line: start.line + position.line, column, name: none })
     }
 
     prove stamped(character, place_after(start, text.bytes[..done]))
@@ -135,17 +141,20 @@ test "a copy fits unless it runs past the largest line or column" {
 pub fn Builder.add_copied_lines(edit self, text: Str, start: Origin) {
   claim @cells() == placed((old self).cells(), @indentation, copied_lines(text, start))
 
+  if text.is_empty() { return }
   spec (page, cells) = (@cells(), copied_lines(text, start))
+  first = @tag_for(start)
   var done = 0, index = 0
   while done < text.size {
     invariant 0 <= done <= cells.size and @cells() == placed(page, @indentation, cells[..done])
     invariant done == text.size or index == text.bytes[..done].count(byte => byte == '\n')
+    invariant @segments.resolve(first) == start
 
     line = first_line(text[done..])
     if index == 0 {
-      @add_run(line, start)
+      @add_run(line, first)
     } else {
-      @add_run(line, Origin { source: start.source, line: start.line + index, column: 0 })
+      @add_run(line, Tag { ..first, line: start.line + index, column: 0, name: none })
     }
 
     proof copying_a_run(text, start, done, done + line.size)
@@ -202,7 +211,8 @@ fn Builder.append_lines(edit self, output: Output, start: Size, end: Size, line:
 
     run = output.run_at(done, position)
     origin = output.map.origin_at(position)
-    @add_run(run, origin)
+    tag: Tag? = if origin is some(known) { @tag_for(known) } else { none }
+    @add_run(run, tag)
     if origin is some(known) and output.map.has_details() { reached.add(known.source) }
     proof placing_in_parts(page, @indentation, cells, done - start, done - start + run.size)
     proof end_after_run(output.text, done, done + run.size)
@@ -278,7 +288,7 @@ pub fn Builder.finish(take self) -> Output {
   }
 
   // Text that someone appends later, such as a link to the map, mustn't inherit the last origin.
-  @segments.mark(@end, none)
+  @segments.mark_tag(@end, none)
   prove every at in 0..@text.size { @cells()[at] == (old self).cells()[at] } by {
     if columns_for(@text[at]) > 0 { characters_advance(@text, at) }
   }
@@ -313,29 +323,39 @@ pub fn Output.wrapped(self, opening: Str, closing: Str, origin: Origin? = none) 
   out.finish()
 }
 
+fn Builder.tag_for(edit self, origin: Origin) -> Tag {
+  claim @segments.resolve(result) == origin and @cells() == (old self).cells()
+
+  @segments.tag_for(origin)
+}
+
 // Indentation waits for a line's first byte, so that an empty line gets no trailing spaces.
-fn Builder.add_run(edit self, run: Str, origin: Origin?) {
-  proved require not run.is_empty() and is_run(run)
+fn Builder.add_run(edit self, run: Str, tag: Tag?) {
+  proved require not run.is_empty() and is_run(run) and @segments.lists(tag)
+
+  spec origin = (old @segments).resolve(tag)
   claim @cells() == placed((old self).cells(), @indentation, stamped(run, origin))
-  claim @indentation == old @indentation
+  claim @indentation == old @indentation and @segments.has_texts_of(old @segments)
 
   proof placing_a_run(@cells(), @indentation, stamped(run, origin))
   if @is_at_line_start() and not @indentation.is_empty() and run[0] != '\n' and run[0] != '\r' {
     @write(@indentation, none)
   }
 
-  @write(run, origin)
+  @write(run, tag)
 }
 
 fn Builder.is_at_line_start(self) -> Bool { @text.is_empty() or @text.bytes.last() == '\n' }
 
-fn Builder.write(edit self, run: Str, origin: Origin?) {
-  proved require not run.is_empty() and is_run(run)
+fn Builder.write(edit self, run: Str, tag: Tag?) {
+  proved require not run.is_empty() and is_run(run) and @segments.lists(tag)
+
+  spec origin = (old @segments).resolve(tag)
   claim @cells() == (old self).cells() + stamped(run, origin)
-  claim @indentation == old @indentation
+  claim @indentation == old @indentation and @segments.has_texts_of(old @segments)
 
   spec start = @text.size
-  @segments.mark(@end, origin)
+  @segments.mark_tag(@end, tag)
   @text.add(run)
   @end = @end.after(run)
 

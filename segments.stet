@@ -80,7 +80,7 @@ fn Segments.started_by(self, position: Position) -> Size {
 }
 
 pub fn Segments.origin_of(self, tag: Tag) -> Origin {
-  require is_listed(tag, @sources.size, @names.size)
+  require @lists(tag)
   claim some(result) == @resolve(tag)
 
   name: Text? = if tag.name is some(index) { @names.key_at(index) } else { none }
@@ -106,10 +106,11 @@ pub fn Segments.mark(edit self, start: Position, origin: Origin?) {
   @mark_tag(start, tag)
 }
 
+// Gives this tag to the rest of the line, from `start` on.
 pub fn Segments.mark_tag(edit self, start: Position, tag: Tag?) {
-  require @ends_by(start), is_listed(tag, @sources.size, @names.size)
+  require @ends_by(start), @lists(tag)
   claim @ends_by(start) and @is_closed() == (tag is none)
-  claim identical(@sources, old @sources) and identical(@names, old @names)
+  claim @has_texts_of(old self)
   claim every position: Position {
     tag_in(@list, position)
       == if position.is_before(start) {
@@ -138,7 +139,8 @@ pub fn Segments.ends_by(self, position: Position) -> Bool {
   @list.last() is not some(last) or not position.is_before(last.start)
 }
 
-fn Segments.tag_for(edit self, origin: Origin) -> Tag {
+// This reads the origin's source and name, so call it once for all the segments that share them.
+pub fn Segments.tag_for(edit self, origin: Origin) -> Tag {
   claim @resolve(result) == origin and @list == old @list
   claim every position: Position { @lookup(position) == (old self).lookup(position) }
 
@@ -167,6 +169,8 @@ fn is_redundant(earlier: [Segment], segment: Segment) -> Bool {
   last = earlier.last() else return segment.tag is none
   last.tag == segment.tag and (segment.tag is none or last.start.line == segment.start.line)
 }
+
+pub fn Segments.lists(self, tag: Tag?) -> Bool { is_listed(tag, @sources.size, @names.size) }
 
 fn is_listed(tag: Tag?, source_count: Size, name_count: Size) -> Bool {
   known = tag else return true
@@ -215,6 +219,10 @@ pub spec fn has_no_gaps(list: [Segment]) -> Bool {
       or list[i].start.line == list[i - 1].start.line
       or (list[i].start.line == list[i - 1].start.line + 1 and list[i].start.column == 0)
   }
+}
+
+pub spec fn Segments.has_texts_of(self, other: Segments) -> Bool {
+  identical(@sources, other.sources) and identical(@names, other.names)
 }
 
 // How many bytes of sources and names it holds.
