@@ -12,6 +12,7 @@ import ./details { Catalog, Details }
 import ./maps { SourceMap }
 import ./positions { Origin, Position, columns_for, width }
 import ./segments { Segments, Tag }
+import ./transfer { Transfer }
 
 pub data Output { text: Text, map: SourceMap }
 
@@ -183,44 +184,65 @@ pub fn Builder.append(edit self, output: Output) {
     @catalog.details_of(name) == (old @catalog).details_of(name).met(output.brings(name))
   }
 
-  @append_lines(output, 0, output.text.size, 0)
+  var transfer = Transfer()
+  @append_lines(output, 0, output.text.size, 0, edit transfer)
 }
 
 // Appends the whole lines between two offsets of an output's text. `line` is the first one's index.
-fn Builder.append_lines(edit self, output: Output, start: Size, end: Size, line: Size) {
+fn Builder.append_lines(
+  edit self,
+  output: Output,
+  start: Size,
+  end: Size,
+  line: Size,
+  edit transfer: Transfer,
+) {
   proved require start <= end <= output.text.size
+  proved require transfer.is_between(output.map, @segments, @catalog)
   proved require end_of(output.text.bytes[..start]) == Position { line, column: 0 }
   proved require end == output.text.size or (end > 0 and output.text[end - 1] == '\n')
 
   spec cells = output.cells()[start..end]
   claim @cells() == placed((old self).cells(), @indentation, cells)
-  claim @indentation == old @indentation
+  claim @indentation == old @indentation and transfer.is_between(output.map, @segments, @catalog)
   claim every name: Text {
     @catalog.details_of(name) == (old @catalog).details_of(name).met(output.brought_by(cells, name))
   }
 
   spec page = @cells()
-  var done = start, position = Position { line, column: 0 }, reached = Set<Text>()
+  var done = start, position = Position { line, column: 0 }
   while done < end {
     // The position is in the appended text, where its own map applies.
     invariant start <= done <= end and position == end_of(output.text.bytes[..done])
+    invariant @cells() == placed(page, @indentation, cells[..done - start])
+    invariant transfer.is_between(output.map, @segments, @catalog)
     invariant every name: Text {
-      reached.has(name)
-        == (output.map.has_details() and any_comes_from(cells[..done - start], name))
+      @catalog.details_of(name)
+        == (old @catalog).details_of(name).met(output.brought_by(cells[..done - start], name))
     }
 
     run = output.run_at(done, position)
-    origin = output.map.origin_at(position)
-    tag: Tag? = if origin is some(known) { @tag_for(known) } else { none }
+    tag = @carry(output.map, position, edit transfer)
     @add_run(run, tag)
-    if origin is some(known) and output.map.has_details() { reached.add(known.source) }
     proof placing_in_parts(page, @indentation, cells, done - start, done - start + run.size)
     proof end_after_run(output.text, done, done + run.size)
     position = position.after(run)
     done += run.size
   }
+}
 
-  for source in reached { @catalog.add(source, output.map.details_of(source)) }
+// Returns this builder's tag for the origin that another map has at this position.
+fn Builder.carry(edit self, from: SourceMap, position: Position, edit transfer: Transfer) -> Tag? {
+  proved require transfer.is_between(from, @segments, @catalog)
+  claim transfer.is_between(from, @segments, @catalog) and @cells() == (old self).cells()
+  claim @segments.lists(result) and @segments.resolve(result) == from.lookup(position)
+  claim if from.lookup(position) is some(origin) {
+    @catalog.is_with(old @catalog, origin.source, from.details_of(origin.source))
+  } else {
+    identical(@catalog, old @catalog)
+  }
+
+  transfer.carry(from, try from.segments.tag_at(position), edit @segments, edit @catalog)
 }
 
 // Returns the text from this offset to the end of its segment or its line.

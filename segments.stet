@@ -28,7 +28,7 @@ pub fn Segments.origin_at(self, position: Position) -> Origin? {
   @origin_of(try @tag_at(position))
 }
 
-fn Segments.tag_at(self, position: Position) -> Tag? {
+pub fn Segments.tag_at(self, position: Position) -> Tag? {
   claim result == tag_in(@list, position)
 
   started = @started_by(position)
@@ -155,8 +155,7 @@ pub fn Segments.add_name(edit self, name: Str) -> Size { intern(edit @names, nam
 
 fn intern(edit texts: Set<Text>, text: Str) -> Size {
   claim result < texts.size and texts.key_at(result) == text
-  claim texts.size >= old texts.size and size_of(texts) <= size_of(old texts) + text.size
-  claim every index in 0..old texts.size { texts.key_at(index) == (old texts).key_at(index) }
+  claim starts_with(texts, old texts) and size_of(texts) <= size_of(old texts) + text.size
 
   if texts.position(text) is some(index) { return index }
   texts.add(text)
@@ -223,6 +222,16 @@ pub spec fn has_no_gaps(list: [Segment]) -> Bool {
 
 pub spec fn Segments.has_texts_of(self, other: Segments) -> Bool {
   identical(@sources, other.sources) and identical(@names, other.names)
+}
+
+// Whether it only differs from the other table in having more sources or names.
+pub spec fn Segments.only_adds_texts_to(self, other: Segments) -> Bool {
+  @list == other.list and starts_with(@sources, other.sources) and starts_with(@names, other.names)
+}
+
+spec fn starts_with(texts: Set<Text>, first: Set<Text>) -> Bool {
+  texts.size >= first.size
+    and every index in 0..first.size { texts.key_at(index) == first.key_at(index) }
 }
 
 // How many bytes of sources and names it holds.

@@ -116,6 +116,8 @@ internal fn SourceMap.details_of(self, source: Str) -> Details {
   @details.get(id) else Details {}
 }
 
+internal fn SourceMap.details_by_index(self, id: Size) -> read Details? { @details.get(id) }
+
 fn SourceMap.add_details(edit self, source: Str, details: Details) {
   claim @is_with(old self, source, details)
 

@@ -1,0 +1,84 @@
+// Carries tags from a finished map into one that's being built, with their sources' texts and
+// marks.
+
+import ./details { Catalog }
+import ./maps { SourceMap }
+import ./segments { Segments, Tag }
+
+// In bytes. Looking up a text this short again costs less than remembering where it went.
+const max_short_size = 256
+
+// Remembers what it has carried, so that a long source or name is only read once, however many tags
+// have it. Each field goes by an index in the finished map's table.
+pub type Transfer {
+  long_sources: Map<Size, Size> = Map(),
+  long_names: Map<Size, Size> = Map(),
+  met: Set<Size> = Set(),
+}
+
+pub fn Transfer.new() -> Transfer { Transfer {} }
+
+// Returns the tag that means the same in `segments`, and gives `catalog` its source's details.
+pub fn Transfer.carry(
+  edit self,
+  from: SourceMap,
+  tag: Tag,
+  edit segments: Segments,
+  edit catalog: Catalog,
+) -> Tag {
+  proved require from.segments.lists(tag) and @is_between(from, segments, catalog)
+  claim @is_between(from, segments, catalog) and segments.only_adds_texts_to(old segments)
+  claim segments.resolve(result) == from.segments.resolve(tag)
+  claim catalog.is_with(
+    old catalog,
+    from.segments.sources.key_at(tag.source),
+    from.details_of(from.segments.sources.key_at(tag.source)),
+  )
+
+  source = from.segments.sources.key_at(tag.source)
+
+  // Meeting may compare two long texts, so it's done once for each source too.
+  if from.details_by_index(tag.source) is some(details) and @met.add(tag.source) {
+    catalog.add(source, details)
+  }
+
+  var carried = tag
+  carried.source =
+    recalled(edit @long_sources, tag.source, source, () => segments.add_source(source))
+  if tag.name is some(index) {
+    name = from.segments.names.key_at(index)
+    carried.name = recalled(edit @long_names, index, name, () => segments.add_name(name))
+  }
+
+  carried
+}
+
+// Returns the text's new index, which `add` gives. For a long text, that's only called once.
+fn recalled(edit known: Map<Size, Size>, index: Size, text: Str, add: fn() -> Size) -> Size {
+  if text.size <= max_short_size { add() } else { known.get_or_insert_by(index, add) }
+}
+
+// Whether all that it remembers is true of these.
+pub spec fn Transfer.is_between(
+  self,
+  from: SourceMap,
+  segments: Segments,
+  catalog: Catalog,
+) -> Bool {
+  (sources, names) = (from.segments.sources, from.segments.names)
+  (every index, new in @long_sources {
+    index < sources.size
+      and new < segments.sources.size
+      and segments.sources.key_at(new) == sources.key_at(index)
+  })
+    and (every index, new in @long_names {
+      index < names.size
+        and new < segments.names.size
+        and segments.names.key_at(new) == names.key_at(index)
+    })
+    and every index in @met {
+      index < sources.size
+        and catalog.details_of(sources.key_at(index))
+          .includes(from.details_of(sources.key_at(index)))
+    }
+}
