@@ -198,13 +198,14 @@ fn Builder.append_lines(
   edit transfer: Transfer,
 ) {
   proved require start <= end <= output.text.size
-  proved require transfer.is_between(output.map, @segments, @catalog)
+  proved require transfer.is_between(output.map, [], @segments, @catalog)
   proved require end_of(output.text.bytes[..start]) == Position { line, column: 0 }
   proved require end == output.text.size or (end > 0 and output.text[end - 1] == '\n')
 
   spec cells = output.cells()[start..end]
   claim @cells() == placed((old self).cells(), @indentation, cells)
-  claim @indentation == old @indentation and transfer.is_between(output.map, @segments, @catalog)
+  claim @indentation == old @indentation
+    and transfer.is_between(output.map, [], @segments, @catalog)
   claim every name: Text {
     @catalog.details_of(name) == (old @catalog).details_of(name).met(output.brought_by(cells, name))
   }
@@ -215,7 +216,7 @@ fn Builder.append_lines(
     // The position is in the appended text, where its own map applies.
     invariant start <= done <= end and position == end_of(output.text.bytes[..done])
     invariant @cells() == placed(page, @indentation, cells[..done - start])
-    invariant transfer.is_between(output.map, @segments, @catalog)
+    invariant transfer.is_between(output.map, [], @segments, @catalog)
     invariant every name: Text {
       @catalog.details_of(name)
         == (old @catalog).details_of(name).met(output.brought_by(cells[..done - start], name))
@@ -233,8 +234,8 @@ fn Builder.append_lines(
 
 // Returns this builder's tag for the origin that another map has at this position.
 fn Builder.carry(edit self, from: SourceMap, position: Position, edit transfer: Transfer) -> Tag? {
-  proved require transfer.is_between(from, @segments, @catalog)
-  claim transfer.is_between(from, @segments, @catalog) and @cells() == (old self).cells()
+  proved require transfer.is_between(from, [], @segments, @catalog)
+  claim transfer.is_between(from, [], @segments, @catalog) and @cells() == (old self).cells()
   claim @segments.lists(result) and @segments.resolve(result) == from.lookup(position)
   claim if from.lookup(position) is some(origin) {
     @catalog.is_with(old @catalog, origin.source, from.details_of(origin.source))
@@ -242,7 +243,7 @@ fn Builder.carry(edit self, from: SourceMap, position: Position, edit transfer: 
     identical(@catalog, old @catalog)
   }
 
-  transfer.carry(from, try from.segments.tag_at(position), edit @segments, edit @catalog)
+  transfer.carry(from, [], try from.segments.tag_at(position), edit @segments, edit @catalog)
 }
 
 // Returns the text from this offset to the end of its segment or its line.

@@ -9,6 +9,7 @@ import ./encoding
 import ./extras { read_extras }
 import ./lines { line_in }
 import ./positions { Origin, Position, Span }
+import ./routes { Routes, Transfers }
 import ./segments {
   Segments, covers, tag_has_a_segment, tag_in, tag_is_last_started, tagged_sources_are_mapped_to,
 }
@@ -81,8 +82,7 @@ fn SourceMap.without_details(take segments: Segments) -> SourceMap {
   var by_origin = List<Entry>()
   for index, segment in segments.list {
     if segment.tag is some(tag) {
-      position = Position { line: tag.line, column: tag.column }
-      by_origin.push(Entry { source: tag.source, position, segment: index })
+      by_origin.push(Entry { source: tag.source, position: tag.position(), segment: index })
     }
   }
 
@@ -164,10 +164,9 @@ pub fn SourceMap.through(self, source: Str, earlier: SourceMap) -> SourceMap {
     }
   }
 
-  @retagged(
-    origin => if origin.source == source { earlier.origin_at(origin.position()) } else { origin },
-    (from, to) => if from == source { earlier.details_of(to) } else { @details_of(from) },
-  )
+  var stages = Map<Size, read SourceMap>()
+  if @segments.sources.position(source) is some(id) { stages[id] = earlier }
+  @retagged(Routes { stages })
 }
 
 // Chains this map through the stages that made its sources, each under the name of its output. An
@@ -190,76 +189,47 @@ pub fn SourceMap.through_all(self, stages: Map<Text, SourceMap>) -> SourceMap {
     if @lookup(position) is none { result.lookup(position) is none }
   }
 
-  @retagged(
-    origin => {
-      if stages.get(origin.source) is some(earlier) {
-        earlier.origin_at(origin.position())
-      } else {
-        origin
-      }
-    },
-    (from, to) => {
-      if stages.get(from) is some(earlier) { earlier.details_of(to) } else { @details_of(from) }
-    },
-  )
-}
+  var by_index = Map<Size, read SourceMap>()
+  for id in 0..@segments.sources.size {
+    invariant every index: Size {
+      identical(
+        by_index.get(index),
+        if index < id { stages.get(@segments.sources.key_at(index)) } else { none },
+      )
+    }
 
-// Returns a map in which each origin is replaced by the one that `traced` gives for it. Where
-// that leads from one source to another, `brought` gives the details that the second one gets.
-fn SourceMap.retagged(
-  self,
-  traced: pure fn(Origin) -> Origin?,
-  brought: pure fn(Str, Str) -> Details,
-) -> SourceMap {
-  claim every position: Position {
-    result.lookup(position) == if @lookup(position) is some(origin) { traced(origin) } else { none }
+    if stages.get(@segments.sources.key_at(id)) is some(earlier) { by_index[id] = earlier }
   }
 
-  claim result.gathers(position => {
-    if @lookup(position) is some(origin) and traced(origin) is some(found) {
-      brought(origin.source, found.source)
-    } else {
-      Details {}
-    }
-  })
+  @retagged(Routes { stages: by_index })
+}
 
-  var composed = Segments(), catalog = Catalog(), seen = Set<(Size, Text)>()
+// Returns a map in which each origin is replaced by the one that its source's route leads to.
+fn SourceMap.retagged(self, routes: Routes) -> SourceMap {
+  claim every position: Position {
+    result.lookup(position) == routes.traced(self, tag_in(@segments.list, position))
+  }
+
+  claim result.gathers(position => routes.brought(self, tag_in(@segments.list, position)))
+
+  var composed = Segments(), catalog = Catalog(), transfers = Transfers()
   for at, segment in @segments.list {
     invariant if @segments.list[..at].last()?.tag is none { composed.is_closed() }
+    invariant transfers.are_between(self, routes, composed, catalog)
     invariant every position: Position {
-      composed.lookup(position)
-        == if @segments.resolve(tag_in(@segments.list[..at], position)) is some(origin) {
-          traced(origin)
-        } else {
-          none
-        }
-    }
-
-    invariant every (id, name) in seen {
-      id < @segments.sources.size
-        and catalog.details_of(name).includes(brought(@segments.sources.key_at(id), name))
+      composed.lookup(position) == routes.traced(self, tag_in(@segments.list[..at], position))
     }
 
     invariant every name: Text, bound: Details {
       bound.includes(catalog.details_of(name)) == every done in @segments.list[..at] {
-        if @segments.resolve(done.tag) is some(origin)
-            and traced(origin) is some(found)
-            and found.source == name {
-          bound.includes(brought(origin.source, name))
+        if routes.traced(self, done.tag) is some(found) and found.source == name {
+          bound.includes(routes.brought(self, done.tag))
         }
       }
     }
 
-    origin: Origin? = if segment.tag is some(tag) { traced(@segments.origin_of(tag)) } else { none }
-    composed.mark(segment.start, origin)
-
-    // Meeting may compare two long texts, so it's done once for each pair of sources.
-    if segment.tag is some(tag) and origin is some(found) {
-      details = brought(@segments.sources.key_at(tag.source), found.source)
-      if not details.is_blank() and seen.add((tag.source, found.source)) {
-        catalog.add(found.source, details)
-      }
-    }
+    tag = transfers.follow(self, routes, segment.tag, edit composed, edit catalog)
+    composed.mark_tag(segment.start, tag)
   }
 
   prove every at, segment in @segments.list {

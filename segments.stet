@@ -5,6 +5,8 @@ import ./positions { Origin, Position, Span }
 // An Origin whose source and name are indexes into the table's lists.
 pub data Tag { source: Size, line: Size, column: Size, name: Size? }
 
+pub fn Tag.position(self) -> Position { Position { line: @line, column: @column } }
+
 // A segment reaches to the next one, or else to the end of its line.
 pub data Segment { start: Position, tag: Tag? }
 
@@ -85,25 +87,6 @@ pub fn Segments.origin_of(self, tag: Tag) -> Origin {
 
   name: Text? = if tag.name is some(index) { @names.key_at(index) } else { none }
   Origin { source: @sources.key_at(tag.source), line: tag.line, column: tag.column, name }
-}
-
-// Gives this origin to the rest of the line, from `start` on.
-pub fn Segments.mark(edit self, start: Position, origin: Origin?) {
-  require @ends_by(start)
-  claim @ends_by(start) and @is_closed() == (origin is none)
-  claim every position: Position {
-    @lookup(position)
-      == if position.is_before(start) {
-        (old self).lookup(position)
-      } else if position.line == start.line {
-        origin
-      } else {
-        none
-      }
-  }
-
-  tag: Tag? = if origin is some(known) { @tag_for(known) } else { none }
-  @mark_tag(start, tag)
 }
 
 // Gives this tag to the rest of the line, from `start` on.

@@ -82,36 +82,17 @@ pub fn SourceMap.without_texts(take self) -> SourceMap {
 // Returns a map whose sources have the names that `rule` gives, which is called once for each.
 // Texts and marks go with their sources, and those that get the same name meet.
 pub fn SourceMap.with_sources_renamed(self, rule: fn(Str) -> Text) -> SourceMap {
-  @renamed(Map.of(@source_names(), source => (source, rule(source))))
-}
+  new_names = List.filled_by(@segments.sources.size, id => {
+    source = @segments.sources.key_at(id)
+    if @is_used(id) { rule(source) } else { source }
+  })
 
-fn SourceMap.renamed(self, new_names: Map<Text, Text>) -> SourceMap {
-  proved require every name: Text {
-    if @maps_to(name) { new_names.has(name) }
-  }
-
-  claim every position: Position {
-    result.lookup(position)
-      == if @lookup(position) is some(origin) {
-        Origin { ..origin, source: new_names[origin.source] }
-      } else {
-        none
-      }
-  }
-
-  claim result.gathers(position => @details_at(position))
-
-  @retagged(
-    origin => Origin { ..origin, source: new_names[origin.source] },
-    (from, _) => @details_of(from),
-  )
+  @retagged(Routes { new_names })
 }
 
 internal fn SourceMap.has_details(self) -> Bool { not @details.is_empty() }
 
 internal fn SourceMap.details_of(self, source: Str) -> Details {
-  // Chaining calls this for each segment, so a map with no details skips the search for the name.
-  if not @has_details() { return Details {} }
   id = @segments.sources.position(source) else return Details {}
   @details.get(id) else Details {}
 }

@@ -1,15 +1,15 @@
-// Carries tags from a finished map into one that's being built, with their sources' texts and
-// marks.
+// Carries tags from a finished map into one that's being built, with their sources' details.
 
 import ./details { Catalog }
 import ./maps { SourceMap }
+import ./positions { Origin }
 import ./segments { Segments, Tag }
 
 // In bytes. Looking up a text this short again costs less than remembering where it went.
 const max_short_size = 256
 
-// Remembers what it has carried, so that a long source or name is only read once, however many tags
-// have it. Each field goes by an index in the finished map's table.
+// Remembers what it has carried from one map, so that a long source or name is only read once,
+// however many tags have it. Each field goes by an index in that map's table.
 pub type Transfer {
   long_sources: Map<Size, Size> = Map(),
   long_names: Map<Size, Size> = Map(),
@@ -18,24 +18,29 @@ pub type Transfer {
 
 pub fn Transfer.new() -> Transfer { Transfer {} }
 
-// Returns the tag that means the same in `segments`, and gives `catalog` its source's details.
+// Returns the tag that means the same in `segments`, and gives `catalog` its source's details. The
+// source arrives under its new name, if `new_names` has one at its index.
 pub fn Transfer.carry(
   edit self,
   from: SourceMap,
+  new_names: [Text],
   tag: Tag,
   edit segments: Segments,
   edit catalog: Catalog,
 ) -> Tag {
-  proved require from.segments.lists(tag) and @is_between(from, segments, catalog)
-  claim @is_between(from, segments, catalog) and segments.only_adds_texts_to(old segments)
-  claim segments.resolve(result) == from.segments.resolve(tag)
-  claim catalog.is_with(
-    old catalog,
-    from.segments.sources.key_at(tag.source),
-    from.details_of(from.segments.sources.key_at(tag.source)),
-  )
+  proved require from.segments.lists(tag) and @is_between(from, new_names, segments, catalog)
+  claim @is_between(from, new_names, segments, catalog)
+  claim segments.only_adds_texts_to(old segments)
+  claim from.segments.resolve(tag) is some(origin)
+    and segments.resolve(result)
+      == Origin { ..origin, source: name_of(from, new_names, tag.source) }
+    and catalog.is_with(
+      old catalog,
+      name_of(from, new_names, tag.source),
+      from.details_of(origin.source),
+    )
 
-  source = from.segments.sources.key_at(tag.source)
+  source = name_of(from, new_names, tag.source)
 
   // Meeting may compare two long texts, so it's done once for each source too.
   if from.details_by_index(tag.source) is some(details) and @met.add(tag.source) {
@@ -53,6 +58,12 @@ pub fn Transfer.carry(
   carried
 }
 
+fn name_of(from: SourceMap, new_names: [Text], source: Size) -> Str {
+  require source < from.segments.sources.size
+
+  if source < new_names.size { new_names[source] } else { from.segments.sources.key_at(source) }
+}
+
 // Returns the text's new index, which `add` gives. For a long text, that's only called once.
 fn recalled(edit known: Map<Size, Size>, index: Size, text: Str, add: fn() -> Size) -> Size {
   if text.size <= max_short_size { add() } else { known.get_or_insert_by(index, add) }
@@ -62,6 +73,7 @@ fn recalled(edit known: Map<Size, Size>, index: Size, text: Str, add: fn() -> Si
 pub spec fn Transfer.is_between(
   self,
   from: SourceMap,
+  new_names: [Text],
   segments: Segments,
   catalog: Catalog,
 ) -> Bool {
@@ -69,7 +81,7 @@ pub spec fn Transfer.is_between(
   (every index, new in @long_sources {
     index < sources.size
       and new < segments.sources.size
-      and segments.sources.key_at(new) == sources.key_at(index)
+      and segments.sources.key_at(new) == (new_names.get(index) else sources.key_at(index))
   })
     and (every index, new in @long_names {
       index < names.size
@@ -78,7 +90,7 @@ pub spec fn Transfer.is_between(
     })
     and every index in @met {
       index < sources.size
-        and catalog.details_of(sources.key_at(index))
+        and catalog.details_of(new_names.get(index) else sources.key_at(index))
           .includes(from.details_of(sources.key_at(index)))
     }
 }
