@@ -20,6 +20,7 @@ None.
 
 ## Other rules
 - Sources, names and texts have no length limit.
+- Appending, indenting, wrapping, linking, renaming and chaining take time in step with the size of the texts and encoded maps involved, even if segments alternate between long sources or names. A copied text or a fragment pays for its source's length once, and showing a line doesn't pay for it.
 - "Wraps" means both putting text around other text and breaking long lines. A line is only broken between two fragments.
 - The encoding is Source Map version 3. Lines and columns count from 0, and a column is a UTF-16 code unit.
 - Only LF ends a line, so CR LF works too. The text after a lone CR isn't indented, even at the start of a line, so an indent of "// " doesn't comment it out.

@@ -91,7 +91,9 @@ demo/main.stet compiles a file, minifies it, and traces a position back through 
 - If what's left isn't empty and doesn't end with an LF, one is put before the link. That LF and the link map to nothing, and a source that only old links came from is dropped.
 - An inline map includes its sources' texts. To leave them out, link `Output { ..output, map: output.map.without_texts() }`.
 
-Lookups are binary searches. With a million tagged fragments or copied characters, building, indenting, composing and decoding each take under a second. Linking takes about as long as indenting, apart from encoding an inline map. `append` and an Output's methods copy, so for deep nesting, pass one Builder down. Time and memory also grow with the length of sources and names, which has no limit. A decoded map keeps a copy of its root for each source.
+Lookups are binary searches. With a million tagged fragments or copied characters, building, indenting, composing and decoding each take under a second. Linking takes about as long as indenting, apart from encoding an inline map. `append` and an Output's methods copy, so for deep nesting, pass one Builder down. A decoded map keeps a copy of its root for each source.
+
+Sources and names have no length limit. Appending, indenting, wrapping, linking, renaming and chaining pay for each one's length once, however many segments have it. `add` and the calls that copy text pay for their origin's once for each call, and `origin_at` copies the ones that it returns.
 
 A text is read once when it's given, for an index of 8 bytes a line, so showing a line only costs that line's length. Maps share a text and don't copy it, but `sources` and `encode` do. Two texts that were given separately are compared when they meet. Encoding, decoding and showing all the 250,000 lines of a 10 MB source takes under a second.
 
@@ -147,6 +149,6 @@ All the proofs are about calls that return. A character's origin here is the one
 - Which `DecodeError` a bad map gets, and its offset.
 - The origin of a character's second column, and of the columns past a line break.
 - That neighbors with the same origin are one span, and that an encoded map is compact.
-- Speed, by a million fragments and a million copied characters in test/large.stet, by many small calls beside a large map in test/repeated.stet, by a large text and many sources in test/texts.stet, and by many old links and large inline maps in test/links.stet.
+- Speed, by a million fragments and a million copied characters in test/large.stet, by many small calls beside a large map in test/repeated.stet, by a large text and many sources in test/texts.stet, by many old links and large inline maps in test/links.stet, and by sources and names of a million letters in test/long_names.stet and test/name_lengths.stet.
 
 Checked at run time, by a panic: that an indent has no LF, that a copy doesn't count past line or column 2^56, and that JSON which `decode` has accepted can be read again for its texts.

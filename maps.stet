@@ -77,7 +77,7 @@ internal fn SourceMap.of(take segments: Segments, catalog: Catalog) -> SourceMap
 
 fn SourceMap.without_details(take segments: Segments) -> SourceMap {
   proved require segments.is_closed()
-  claim identical(result.segments, old segments) and not result.has_details()
+  claim identical(result.segments, old segments) and result.details.is_empty()
 
   var by_origin = List<Entry>()
   for index, segment in segments.list {

@@ -38,9 +38,9 @@ pub fn SourceMap.sources(self) -> List<Source> {
 pub fn SourceMap.source_line_at(self, position: Position) -> Text? {
   claim result?.bytes == @original_line(position)
 
-  origin = try @origin_at(position)
-  :known(lines) = @details_of(origin.source).content else return none
-  lines.line(origin.line)
+  tag = try @segments.tag_at(position)
+  :known(lines) = (try @details.get(tag.source)).content else return none
+  lines.line(tag.line)
 }
 
 // What `source_line_at` returns, for claims to use.
@@ -89,8 +89,6 @@ pub fn SourceMap.with_sources_renamed(self, rule: fn(Str) -> Text) -> SourceMap 
 
   @retagged(Routes { new_names })
 }
-
-internal fn SourceMap.has_details(self) -> Bool { not @details.is_empty() }
 
 internal fn SourceMap.details_of(self, source: Str) -> Details {
   id = @segments.sources.position(source) else return Details {}
