@@ -1,5 +1,5 @@
 import sourcemap { DecodeError, Output, SourceMap }
-import ./helpers { at, built, origin, picture }
+import ./helpers { at, built, listed, origin, picture }
 import ./model { Step, columns_of, model_output, real_output }
 
 fn decoded(mappings: Str) -> SourceMap {
@@ -82,6 +82,21 @@ test "a null source has an empty name under a root too" {
 test "a root's own slash isn't doubled" {
   map = SourceMap.decode(`{"version":3,"sourceRoot":"src/","sources":["a"],"mappings":"AAAA"}`)
   expect map.origin_at(at(0, 0)) == origin("src/a")
+}
+
+test "a source that starts with a scheme gets no root" {
+  first = SourceMap.decode(
+    `{"version":3,"sourceRoot":"src","mappings":"AAAA,CCAA,CCAA,CCAA,CCAA,CCAA,CCAA","sources":`
+      + `["webpack:///a.ts","git+ssh://example.com/b.ts","data:,c","d.ts","e/f:g.ts","1x:h.ts",`
+      + `"/i.ts"],"sourcesContent":["A"],"ignoreList":[0]}`
+  )
+
+  map = each(first, SourceMap.decode(first.encode()))
+  whole = ["webpack:///a.ts", "git+ssh://example.com/b.ts", "data:,c"]
+  rooted = ["src/d.ts", "src/e/f:g.ts", "src/1x:h.ts", "src//i.ts"]
+  for column, source in whole { expect map.origin_at(at(0, column)) == origin(source) }
+  for column, source in rooted { expect map.origin_at(at(0, 3 + column)) == origin(source) }
+  expect map.sources().last() == listed("webpack:///a.ts", :known("A"), is_ignored: true)
 }
 
 fn with_root(root: Str, fields: Str = `"version":3,"sources":["a"],"mappings":"AAAA"`) -> Text {
