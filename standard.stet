@@ -31,11 +31,21 @@ pub spec fn Fields.names_origin(self, tag: Tag?, answer: Origin?) -> Bool {
     }
 }
 
-// A null source is unknown, so it isn't under the root. Its name is empty.
+// A null source is unknown, so it isn't under the root. Its name is empty. Nor is a full URL.
 pub spec fn rooted(root: [u8], source: Text?) -> [u8] {
   known = source else return []
   path = known.bytes
+  if starts_with_scheme(path) { return path }
   if root.size == 0 or root[root.size - 1] == '/' { root + path } else { root + ['/'] + path }
+}
+
+// A scheme is a letter, then any letters, digits, "+", "-" or ".", and then ":".
+pub spec fn starts_with_scheme(path: [u8]) -> Bool {
+  any colon in 1..path.size {
+    path[colon] == ':' and path[0] is 'a'..='z' | 'A'..='Z' and every at in 1..colon {
+      path[at] is 'a'..='z' | 'A'..='Z' | '0'..='9' | '+' | '-' | '.'
+    }
+  }
 }
 
 // The nearest segment that starts at this position or earlier on its line. The list can be in any
