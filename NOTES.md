@@ -33,7 +33,7 @@ None.
 - A composed origin has the earlier stage's name, even if that stage gave none. If that stage maps the place to nothing, so does the composed map.
 - Sources are compared by their exact spelling. Chaining through a source that the map doesn't have changes nothing, since a stage may use none of an input.
 - An encoded map ends each tag by the start of the next line, for readers that search back through lines. So encoding a decoded map may add untagged segments, including one on the line after its last tag.
-- In a decoded map, a segment reaches to the next one or the end of its line, and of two that start together the later wins. `sourceRoot` is put in front of each source, apart from a null one, which has an empty name. Half of a surrogate pair in a source or a name is read as U+FFFD.
+- In a decoded map, a segment reaches to the next one or the end of its line, and of two that start together the later wins. `sourceRoot` is put in front of each source, apart from a null one, which has an empty name, and one that starts with a scheme. A scheme is an ASCII letter, then any ASCII letters, digits, "+", "-" or ".", and then ":", so "C:/a.ts" has one. Half of a surrogate pair in a source or a name is read as U+FFFD.
 - The limit on `sourceRoot` is counted after the JSON's escapes are read, and holds even if there are no sources. A wrong version or an index map is reported before a long root, and missing or bad mappings after it.
 - A map is an index map if it has a list of `sections`, even an empty one, or one beside `mappings`.
 - One name is one source. When sources meet, equal texts are one text, a source with no text takes the other's, and different texts are a clash, which stays one whatever else it meets. The source is ignored if either was. An empty text is a text.

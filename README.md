@@ -70,7 +70,7 @@ demo/main.stet compiles a file, minifies it, and traces a position back through 
 | `with_sources_renamed(rule)` | A map whose sources have the names that `rule` gives, as in `name => "lib/{name}"`. It's called once for each source. Texts and marks go with their sources. |
 | `without_texts()` | A copy with no texts and no clashes, to publish. It keeps the marks. |
 | `encode(file)` | The map as JSON, with `sourcesContent` if it has a text, and `ignoreList` if it has a mark. |
-| `SourceMap.decode(json)` | A map that this package or another tool wrote, or fails with a `DecodeError`. It reads `sourcesContent`, and `ignoreList` or else `x_google_ignoreList`, and skips whatever in them has the wrong form. It refuses an index map, and a `sourceRoot` of more than 1,024 bytes of UTF-8. |
+| `SourceMap.decode(json)` | A map that this package or another tool wrote, or fails with a `DecodeError`. It reads `sourcesContent`, and `ignoreList` or else `x_google_ignoreList`, and skips whatever in them has the wrong form. It puts `sourceRoot` in front of each source, apart from one that starts with a scheme, such as `webpack:`. It refuses an index map, and a `sourceRoot` of more than 1,024 bytes of UTF-8. |
 
 **Which way to include a text**
 - Use `append` if you have its map and want its origins now. That costs a segment for each of its own.

@@ -12,12 +12,15 @@ import ./positions { Position }
 import ./segments { Segment, Segments, Tag, tag_in }
 import ./standard {
   Fields, Reading, after_fields, after_lines, after_segment, covering, rooted, segments_in,
+  starts_with_scheme,
 }
 import ./vlq
 
 // In bytes of UTF-8. Each source gets a copy of the root, so a long one would let a small map fill
 // the memory.
 const max_root_size = 1024
+
+const in_scheme = ascii_set_where(byte => byte.is_letter() or byte is '0'..='9' | '+' | '-' | '.')
 
 // An offset is where the bad segment starts, in bytes from the beginning of "mappings".
 pub type DecodeError =
@@ -202,7 +205,15 @@ fn under(root: Str, source: Text?) -> Text {
   claim result.bytes == rooted(root, source)
 
   path = source else return ""
+  if has_scheme(path) { return path }
   if root.is_empty() or root.ends_with("/") { root + path } else { "{root}/{path}" }
+}
+
+fn has_scheme(path: Str) -> Bool {
+  claim result == starts_with_scheme(path)
+
+  end = path.bytes.skip(0, in_scheme)
+  path.get(end) == ':' and path[0].is_letter()
 }
 
 // A segment's numbers are differences, which are added to these, in this order.

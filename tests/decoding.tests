@@ -103,6 +103,22 @@ fn with_root(root: Str, fields: Str = `"version":3,"sources":["a"],"mappings":"A
   "\{\"sourceRoot\":\"{root}\",{fields}}"
 }
 
+fn rooted_source(source: Str) -> Text? {
+  fields = "\"version\":3,\"mappings\":\"AAAA\",\"sources\":[\"{source}\"]"
+  SourceMap.decode(with_root("src/", fields)).origin_at(at(0, 0))?.source
+}
+
+test rooted_source {
+  "a:"       => "a:"
+  "Z9+-.:b"  => "Z9+-.:b"
+  "a"        => "src/a"
+  ":a"       => "src/:a"
+  "+a:b"     => "src/+a:b"
+  "a_b:c"    => "src/a_b:c"
+  "é:a"      => "src/é:a"
+  "//host/a" => "src///host/a"
+}
+
 test "a root may have 1,024 bytes, counted after its escapes are read" {
   (written, letter, count) = each(("r", "r", 1024), ("é", "é", 512), (`\u00e9`, "é", 512))
   map = SourceMap.decode(with_root(written.repeat(count)))
