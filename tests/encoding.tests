@@ -1,6 +1,6 @@
 import json
 import sourcemap { Builder, Origin, Position, SourceMap }
-import ./helpers { at, built, from_source, joined, origin }
+import ./helpers { at, built, from_source, joined, listed, origin, shown }
 import ./model { Small, Step, columns_of, model_output, real_output }
 
 fn mappings(write: fn(edit Builder)) -> Text {
@@ -75,6 +75,30 @@ test "a source that's named and never mapped to is encoded with no text and no m
     .encode()
   expect encoded.contains(`"sources":["unused","a"],"sourcesContent":[null,"A"]`)
   expect not encoded.contains("ignoreList")
+}
+
+test "a map with no mappings is published with no sources and no names" {
+  map = SourceMap.decode(
+    `{"version":3,"sources":["secret/a.ts"],"names":["secretName"],"mappings":""}`
+  )
+
+  expect each(map, map.without_texts()).encode()
+    == `{"version":3,"sources":[],"names":[],"mappings":""}`
+}
+
+test "a source and a name that only a losing segment has aren't encoded" {
+  encoded = SourceMap.decode(
+    `{"version":3,"sources":["secret/a.ts","b.ts","c.ts"],"sourcesContent":["A","B","C"],`
+      + `"ignoreList":[0,2],"names":["secretName","total"],"mappings":"AAAAA,ACAAC,CCAA"}`
+  ).encode()
+  expect encoded.contains(`"sources":["b.ts","c.ts"]`) and encoded.contains(`"names":["total"]`)
+  expect not encoded.contains("secret")
+
+  map = SourceMap.decode(encoded)
+  expect map.origin_at(at(0, 0)) == origin("b.ts", name: "total")
+  expect map.origin_at(at(0, 1)) == origin("c.ts") and shown(map, 2) == ["B", "C"]
+  expect map.sources()
+    == [listed("b.ts", :known("B")), listed("c.ts", :known("C"), is_ignored: true)]
 }
 
 // A plain reader, written from the format's description. It shares nothing with the package's.
