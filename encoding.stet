@@ -60,6 +60,7 @@ pub fn to_json(segments: Segments, details: Map<Size, Details>, file: Str?) -> T
       and document.version == 3
       and document.file == file
       and document.sources == segments.sources.keys()
+      and document.names == segments.names.keys()
       and document.carries(at => details.get(at) else Details {})
       and every position: Position { document.fields().gives(position, segments.lookup(position)) }
       and every position: Position { document.fields().suits_searching_back(position) }

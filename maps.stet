@@ -251,11 +251,14 @@ pub spec fn in_turn(answer: Origin?, stages: Map<Text, SourceMap>) -> Origin? {
 // Returns the map as Source Map version 3 JSON. `file` is the name of the output that it describes.
 pub fn SourceMap.encode(self, file: Str? = none) -> Text {
   // A reader that follows the standard finds the same answer as this map, at every position. So
-  // does one that searches back through lines. It finds each source's text and mark too.
+  // does one that searches back through lines. It finds each source's text and mark too, and no
+  // source or name that no position has.
   claim any document: encoding.Document {
     json.spells(result, document)
       and document.version == 3
       and document.file == file
+      and (every source: Text { document.sources.has(source) == @maps_to(source) })
+      and (every name in document.names { @segments.uses_name(name) })
       and document.carries(at => @details_of(document.sources.get(at) else ""))
       and every position: Position { document.fields().gives(position, @lookup(position)) }
       and every position: Position { document.fields().suits_searching_back(position) }

@@ -172,6 +172,11 @@ pub spec fn Segments.maps_to(self, source: Str) -> Bool {
   }
 }
 
+// Whether some position has this name.
+pub spec fn Segments.uses_name(self, name: Str) -> Bool {
+  any position: Position { @lookup(position) is some(origin) and origin.name == name }
+}
+
 // A position has the tag of the last segment that starts by then, if that's on the same line.
 pub spec fn tag_in(list: [Segment], position: Position) -> Tag? {
   claim result is none or any segment in list { segment.tag == result }

@@ -212,6 +212,43 @@ test "another tool's map is read as a plain reader reads it, and can be passed o
   expect_same_answers(map.through("a", real_output(earlier).map), lines.size + 1)
 }
 
+// Each segment has a column, and then perhaps a source and a name. Of those that start together,
+// all but the last are lost.
+test "an encoded map has just the sources and names that its positions have, in the order given" (
+  segments: List<(Small, (Small, Small?)?)>,
+) {
+  var fields = List<Text>(), last = [0; 3]
+  for (column, tag) in segments {
+    var field = digit_to(column, edit last[0])
+    if tag is some((source, name)) {
+      field.add(digit_to(source, edit last[1]) + "AA")
+      if name is some(index) { field.add(digit_to(index, edit last[2])) }
+    }
+
+    fields.push(field)
+  }
+
+  (sources, names) = (["c", "a", "b"], ["z", "x", "y"])
+  given = `{"version":3,"sources":["c","a","b"],"names":["z","x","y"],"mappings":"`
+    + fields.join(",")
+    + `","sourcesContent":["C",null,"B"],"ignoreList":[1,2]}`
+  map = SourceMap.decode(given)
+  origins = [0, 1, 2].filter_map(column => map.origin_at(at(0, column)))
+  used_sources = sources.filter(source => origins.any(found => found.source == source))
+  used_names = names.filter(name => origins.any(found => found.name == name))
+
+  document = json.parse(map.encode())
+  expect document.at("sources").json() == json.encode(used_sources)
+  expect document.at("names").json() == json.encode(used_names)
+  expect SourceMap.decode(map.encode()).sources() == map.sources()
+  expect_same_answers(map, 2)
+}
+
+// The digit for the difference from the last number of its kind.
+fn digit_to(number: Small, edit last: Int) -> Text {
+  ["F", "D", "A", "C", "E"][number - replace(edit last, number) + 2]
+}
+
 // Gives each origin one column, and expects both readers to find it there.
 fn expect_to_survive(origins: [Origin?], file: Str? = none) {
   map = built((edit out) => for tag in origins { out.add("x", tag) }).map
