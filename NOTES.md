@@ -17,6 +17,7 @@ None.
 11. A finished map keeps texts and marks only for the sources that some position maps to.
 12. Linking removes only links, and the copy has exactly one, which is its last line, whatever URL I give.
 13. Linking a linked output gives the same text as if the first link had never been asked for.
+14. An encoded map has exactly the sources that I see listed, and no name that no position has.
 
 ## Other rules
 - Sources, names and texts have no length limit.
@@ -39,7 +40,8 @@ None.
 - One name is one source. When sources meet, equal texts are one text, a source with no text takes the other's, and different texts are a clash, which stays one whatever else it meets. The source is ignored if either was. An empty text is a text.
 - Appending, indenting, wrapping and chaining bring the text, clash and mark of just the sources that the result's positions get from that map. Chaining through a source drops that source's own first.
 - A source's line is shown without its LF, or one CR just before that. A text with n LFs has n + 1 lines. Showing a line doesn't get slower as the rest of its text grows, and a map with no texts pays nothing for them.
-- A rule for renaming is called once for each listed source. A decoded map may name sources that no position maps to. Encoding keeps those names, with no text or mark, and renaming drops them, as chaining does.
+- A rule for renaming is called once for each listed source.
+- Decoding drops the sources and names that no position has, including those of a segment that loses to another. The rest keep their order.
 - `sourcesContent` has null for no text or a clash, and is left out if there's no text. `ignoreList` ascends, and is left out if there's no mark.
 - Decoding never refuses a map for its `sourcesContent`, `ignoreList` or `x_google_ignoreList`. It skips a field that isn't a list, a text that isn't a string, an entry past the last source and an index that names no source. `x_google_ignoreList` is only read if `ignoreList` is missing or isn't a list.
 - Those three fields are read as JavaScript would: if one is repeated, the last counts, and 2.0 and 2e0 are the index 2, while "2" isn't. Half of a surrogate pair in a text is read as U+FFFD.

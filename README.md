@@ -69,7 +69,7 @@ demo/main.stet compiles a file, minifies it, and traces a position back through 
 | `with_source_ignored(source)` | A map in which that source is ignored. |
 | `with_sources_renamed(rule)` | A map whose sources have the names that `rule` gives, as in `name => "lib/{name}"`. It's called once for each source. Texts and marks go with their sources. |
 | `without_texts()` | A copy with no texts and no clashes, to publish. It keeps the marks. |
-| `encode(file)` | The map as JSON, with `sourcesContent` if it has a text, and `ignoreList` if it has a mark. |
+| `encode(file)` | The map as JSON, with `sourcesContent` if it has a text, and `ignoreList` if it has a mark. It has only the sources and names that some position maps to. |
 | `SourceMap.decode(json)` | A map that this package or another tool wrote, or fails with a `DecodeError`. It reads `sourcesContent`, and `ignoreList` or else `x_google_ignoreList`, and skips whatever in them has the wrong form. It puts `sourceRoot` in front of each source, apart from one that starts with a scheme, such as `webpack:`. It refuses an index map, and a `sourceRoot` of more than 1,024 bytes of UTF-8. |
 
 **Which way to include a text**
@@ -134,6 +134,7 @@ All the proofs are about calls that return. A character's origin here is the one
 
 **Encoding and decoding.** Positions are compared with standard.stet, which is a plain reader of the format that calls none of the package's code. The proofs about `decode` start once the JSON's fields have been read. Reading them is the one step of a round trip that's only tested.
 - For every map, `encode` writes JSON in which that reader finds the map's own answer at every position, with sources and names spelled exactly. So does a reader that searches back through earlier lines.
+- `encode` writes exactly the sources that `sources` lists, and no name that no position has.
 - `encode` writes each source's text and mark at that source's index, with null for no text or a clash, and the marks ascending. It leaves out `sourcesContent` if there's no text, and `ignoreList` if there's no mark.
 - `decode` accepts just the version 3 maps that have no sections, whose root has at most 1,024 bytes, and that the plain reader accepts. It gives that reader's answer at every position. No index or sum can fail while it reads the mappings.
 - `decode` gives each used source just the texts and marks that it found for that name, and they meet if the name is listed twice. Finding which text and mark belong to which source is only tested.
@@ -145,7 +146,7 @@ All the proofs are about calls that return. A character's origin here is the one
 - Reading `sourcesContent`, `ignoreList` and `x_google_ignoreList` from the JSON: which source each entry belongs to, what's skipped, which list counts, and that nothing in them stops a map from decoding.
 - That a rule for renaming is called once for each source.
 - That an inline link is the same byte for byte, whether or not the output was linked before.
-- That linking never panics.
+- That linking never panics, and that it changes no code outside strings and comments, as a rough reader of JavaScript sees them.
 - Which `DecodeError` a bad map gets, and its offset.
 - The origin of a character's second column, and of the columns past a line break.
 - That neighbors with the same origin are one span, and that an encoded map is compact.

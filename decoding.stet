@@ -177,7 +177,7 @@ fn from_document(document: Document) -> Segments {
       document.fields().names_origin(covering(list[..at], position)?.tag, segments.lookup(position))
     }
 
-    segments.mark_tag(segment.start, segment.tag.map(tag => renumbered(tag, sources, names)))
+    segments.mark_tag(segment.start, segment.tag.map(tag => tag.renumbered(sources, names)))
   }
 
   // The last tag is ended too, as it is in a built map.
@@ -190,13 +190,6 @@ fn from_document(document: Document) -> Segments {
   }
 
   segments
-}
-
-// `sources` and `names` translate the document's indexes into the table's.
-fn renumbered(tag: Tag, sources: [Size], names: [Size]) -> Tag {
-  proved require is_within(tag, sources.size, names.size)
-
-  Tag { ..tag, source: sources[tag.source], name: tag.name.map(index => names[index]) }
 }
 
 fn under(root: Str, source: Text?) -> Text {

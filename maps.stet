@@ -10,9 +10,7 @@ import ./extras { read_extras }
 import ./lines { line_in }
 import ./positions { Origin, Position, Span }
 import ./routes { Routes, Transfers }
-import ./segments {
-  Segments, covers, tag_has_a_segment, tag_in, tag_is_last_started, tagged_sources_are_mapped_to,
-}
+import ./segments { Segments, covers, tag_has_a_segment, tag_in, tag_is_last_started }
 
 // A tagged segment, under the place in a source that it came from.
 data Entry { source: Size, position: Position, segment: Size }
@@ -30,10 +28,9 @@ pub type SourceMap {
     segment.tag is none or any entry in @by_origin { entry.segment == index }
   }
 
-  // An unused file is never shipped.
-  claim every id, _ in @details {
-    id < @segments.sources.size and @segments.maps_to(@segments.sources.key_at(id))
-  }
+  // An unused file is never shipped, and nor is its name.
+  claim @segments.lists_just_what_it_uses()
+  claim every id, _ in @details { id < @segments.sources.size }
 
 spec fn describes(entry: Entry, segments: Segments) -> Bool {
   entry.segment < segments.list.size
@@ -54,12 +51,15 @@ spec fn ties_are_in_output_order(entries: [Entry]) -> Bool {
 
 internal fn SourceMap.of(take segments: Segments, catalog: Catalog) -> SourceMap {
   proved require segments.is_closed()
-  claim identical(result.segments, old segments)
+  claim every position: Position { result.lookup(position) == (old segments).lookup(position) }
+  claim result.segments.text_size() <= (old segments).text_size()
   claim result.keeps_from(catalog)
 
+  segments.drop_unused()
+  spec used = segments
   var map = SourceMap.without_details(segments)
   for source, details in catalog.by_name {
-    invariant identical(map.segments, old segments)
+    invariant identical(map.segments, used)
     invariant every name: Text {
       map.details_of(name)
         == if map.maps_to(name) and not _rest.has(name) {
@@ -76,7 +76,7 @@ internal fn SourceMap.of(take segments: Segments, catalog: Catalog) -> SourceMap
 }
 
 fn SourceMap.without_details(take segments: Segments) -> SourceMap {
-  proved require segments.is_closed()
+  proved require segments.is_closed() and segments.lists_just_what_it_uses()
   claim identical(result.segments, old segments) and result.details.is_empty()
 
   var by_origin = List<Entry>()

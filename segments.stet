@@ -1,11 +1,20 @@
 // The table behind a map. It's written once, from the start of the output to its end.
 
+part unused
+
 import ./positions { Origin, Position, Span }
 
 // An Origin whose source and name are indexes into the table's lists.
 pub data Tag { source: Size, line: Size, column: Size, name: Size? }
 
 pub fn Tag.position(self) -> Position { Position { line: @line, column: @column } }
+
+// `sources` and `names` give the new index for each old one.
+pub fn Tag.renumbered(self, sources: [Size], names: [Size]) -> Tag {
+  proved require is_listed(self, sources.size, names.size)
+
+  Tag { ..self, source: sources[@source], name: @name.map(index => names[index]) }
+}
 
 // A segment reaches to the next one, or else to the end of its line.
 pub data Segment { start: Position, tag: Tag? }
@@ -177,6 +186,11 @@ pub spec fn Segments.uses_name(self, name: Str) -> Bool {
   any position: Position { @lookup(position) is some(origin) and origin.name == name }
 }
 
+pub spec fn Segments.lists_just_what_it_uses(self) -> Bool {
+  (every source: Text { @sources.has(source) == @maps_to(source) })
+    and every name in @names { @uses_name(name) }
+}
+
 // A position has the tag of the last segment that starts by then, if that's on the same line.
 pub spec fn tag_in(list: [Segment], position: Position) -> Tag? {
   claim result is none or any segment in list { segment.tag == result }
@@ -255,15 +269,5 @@ pub proof fn tag_has_a_segment(list: [Segment], position: Position) {
   require is_ascending(list)
   claim tag_in(list, position) is none or any index in 0..list.size {
     covers(list, index, position) and list[index].tag == tag_in(list, position)
-  }
-}
-
-pub proof fn tagged_sources_are_mapped_to(segments: Segments, id: Size) {
-  require id < segments.sources.size
-  claim segments.maps_to(segments.sources.key_at(id))
-    == any segment in segments.list { segment.tag?.source == id }
-
-  if segments.list.find_where(segment => segment.tag?.source == id) is some(index) {
-    tag_is_last_started(segments.list, segments.list[index].start, index + 1)
   }
 }

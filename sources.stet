@@ -21,7 +21,7 @@ pub fn SourceMap.sources(self) -> List<Source> {
     }
   }
 
-  @source_names().sorted().map(name => {
+  @segments.sources.keys().sorted().map(name => {
     details = @details_of(name)
     text: SourceText = match details.content {
       :missing => :missing
@@ -82,12 +82,7 @@ pub fn SourceMap.without_texts(take self) -> SourceMap {
 // Returns a map whose sources have the names that `rule` gives, which is called once for each.
 // Texts and marks go with their sources, and those that get the same name meet.
 pub fn SourceMap.with_sources_renamed(self, rule: fn(Str) -> Text) -> SourceMap {
-  new_names = List.filled_by(@segments.sources.size, id => {
-    source = @segments.sources.key_at(id)
-    if @is_used(id) { rule(source) } else { source }
-  })
-
-  @retagged(Routes { new_names })
+  @retagged(Routes { new_names: @segments.sources.map(source => rule(source)) })
 }
 
 internal fn SourceMap.details_of(self, source: Str) -> Details {
@@ -100,37 +95,9 @@ internal fn SourceMap.details_by_index(self, id: Size) -> read Details? { @detai
 fn SourceMap.add_details(edit self, source: Str, details: Details) {
   claim @is_with(old self, source, details)
 
-  if @segments.sources.position(source) is some(id) and @is_used(id) {
+  if @segments.sources.position(source) is some(id) {
     @details[id] = @details_of(source).met(details)
   }
-}
-
-fn SourceMap.source_names(self) -> List<Text> {
-  claim every name: Text { result.has(name) == @maps_to(name) }
-  claim every j in 0..result.size {
-    every i in 0..j { result[i] != result[j] }
-  }
-
-  var names = List<Text>()
-  for id in 0..@segments.sources.size {
-    invariant every name in names {
-      @segments.sources.position(name) is some(earlier) and earlier < id
-    }
-
-    if @is_used(id) { names.push(@segments.sources.key_at(id)) }
-  }
-
-  names
-}
-
-// A decoded map's table may have sources that no position maps to.
-fn SourceMap.is_used(self, id: Size) -> Bool {
-  require id < @segments.sources.size
-  claim result == @maps_to(@segments.sources.key_at(id))
-
-  proof tagged_sources_are_mapped_to(@segments, id)
-  first = @by_origin.partition_point(entry => entry.source < id)
-  @by_origin.get(first)?.source == id
 }
 
 // What a map's details mean, for the claims.

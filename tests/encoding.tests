@@ -67,13 +67,13 @@ test "a map with no text to show and no mark is encoded as a bare one is" {
   expect map.encode() == `{"version":3,"sources":["a"],"names":[],"mappings":"AAAA;AAAA;A;"}`
 }
 
-test "a source that's named and never mapped to is encoded with no text and no mark" {
+test "a source that's named and never mapped to isn't encoded, and nor is its text or its mark" {
   map = SourceMap.decode(`{"version":3,"sources":["unused","a"],"mappings":"ACAA"}`)
   encoded = map.with_source_text("unused", "U")
     .with_source_ignored("unused")
     .with_source_text("a", "A")
     .encode()
-  expect encoded.contains(`"sources":["unused","a"],"sourcesContent":[null,"A"]`)
+  expect encoded.contains(`"sources":["a"],"sourcesContent":["A"]`)
   expect not encoded.contains("ignoreList")
 }
 

@@ -94,8 +94,8 @@ test "texts and marks follow their names, and those of unused sources are droppe
   )
 
   expect map.encode()
-    == `{"version":3,"sources":["a","unused","","b"],"sourcesContent":["A",null,"N","B"],`
-      + `"names":[],"mappings":"AAAA,CEAA,CCAA;A;","ignoreList":[0,3]}`
+    == `{"version":3,"sources":["a","","b"],"sourcesContent":["A","N","B"],`
+      + `"names":[],"mappings":"AAAA,CCAA,CCAA;A;","ignoreList":[0,2]}`
 }
 
 test "a text with characters that JSON escapes survives encoding, and so does a mark" {

@@ -1,0 +1,134 @@
+// Takes the sources and names that no position has out of a table. A decoded map may list such
+// ones, or have them only in segments that later ones replace.
+
+part of segments
+
+// Drops the sources and names that no segment has, and keeps the others in their order.
+pub fn Segments.drop_unused(edit self) {
+  claim @lists_just_what_it_uses() and @is_closed() == (old self).is_closed()
+  claim @text_size() <= (old self).text_size()
+  claim every position: Position { @lookup(position) == (old self).lookup(position) }
+
+  if @uses_all_in_order() { return }
+  var has_source = List.filled(@sources.size, false), has_name = List.filled(@names.size, false)
+  for at, segment in @list {
+    invariant has_source.size == @sources.size and has_name.size == @names.size
+    invariant every id, is_used in has_source {
+      is_used == any done in @list[..at] { done.tag?.source == id }
+    }
+
+    invariant every id, is_used in has_name {
+      is_used == any done in @list[..at] { done.tag?.name == id }
+    }
+
+    tag = segment.tag else continue
+    has_source[tag.source] = true
+    if tag.name is some(index) { has_name[index] = true }
+  }
+
+  sources = keep(edit @sources, has_source)
+  names = keep(edit @names, has_name)
+  @list = @list.map(segment => {
+    Segment { ..segment, tag: segment.tag.map(tag => tag.renumbered(sources, names)) }
+  })
+
+  prove every at in 0..@list.size {
+    @resolve(@list[at].tag) == (old self).resolve((old @list)[at].tag)
+  }
+
+  prove every position: Position { @lookup(position) == (old self).lookup(position) } by {
+    same_origins_give_same_lookups(self, old self, @list.size, position)
+  }
+
+  prove tags_use(@list, @sources.size, @names.size)
+  proof segments_are_mapped_to(self)
+}
+
+// Most tables list their texts in the order of their first use, and that's quicker to check.
+fn Segments.uses_all_in_order(self) -> Bool {
+  claim if result { @lists_just_what_it_uses() }
+
+  var source_count = 0, name_count = 0
+  for segment in @list {
+    invariant 0 <= source_count <= @sources.size and 0 <= name_count <= @names.size
+    invariant tags_use(@list, source_count, name_count)
+
+    if segment.tag?.source == source_count { source_count += 1 }
+    if segment.tag?.name == name_count { name_count += 1 }
+  }
+
+  proof segments_are_mapped_to(self)
+  source_count == @sources.size and name_count == @names.size
+}
+
+// Returns each kept text's new index, at its old one. The other entries are never read.
+fn keep(edit texts: Set<Text>, is_kept: [Bool]) -> List<Size> {
+  proved require is_kept.size == texts.size
+  claim result.size == is_kept.size and size_of(texts) <= size_of(old texts)
+  claim every at in 0..is_kept.size {
+    if is_kept[at] {
+      result[at] < texts.size and texts.key_at(result[at]) == (old texts).key_at(at)
+    }
+  }
+
+  claim every text in texts { (old texts).position(text) is some(at) and is_kept[at] }
+
+  if not is_kept.has(false) { return List.filled_by(texts.size, at => at) }
+  var kept = Set<Text>(), indexes = List<Size>()
+  for at in 0..texts.size {
+    invariant indexes.size == at and size_of(kept) <= texts.keys()[..at].sum(text => text.size)
+    invariant every done in 0..at {
+      if is_kept[done] {
+        indexes[done] < kept.size and kept.key_at(indexes[done]) == texts.key_at(done)
+      }
+    }
+
+    invariant every text in kept { texts.position(text) is some(done) and is_kept[done] }
+
+    indexes.push(if is_kept[at] { intern(edit kept, texts.key_at(at)) } else { 0 })
+  }
+
+  texts = kept
+  indexes
+}
+
+// The rest are steps in the proofs.
+
+// Whether each index below these counts is in some segment's tag.
+spec fn tags_use(list: [Segment], source_count: Int, name_count: Int) -> Bool {
+  (every id in 0..source_count {
+    any segment in list { segment.tag?.source == id }
+  })
+    and every id in 0..name_count {
+      any segment in list { segment.tag?.name == id }
+    }
+}
+
+proof fn segments_are_mapped_to(segments: Segments) {
+  claim if tags_use(segments.list, segments.sources.size, segments.names.size) {
+    segments.lists_just_what_it_uses()
+  }
+
+  prove every at, segment in segments.list {
+    segments.lookup(segment.start) == segments.resolve(segment.tag)
+  } by {
+    tag_is_last_started(segments.list, segment.start, at + 1)
+  }
+
+  if tags_use(segments.list, segments.sources.size, segments.names.size) {
+    prove every id in 0..segments.sources.size { segments.maps_to(segments.sources.key_at(id)) }
+    prove every id in 0..segments.names.size { segments.uses_name(segments.names.key_at(id)) }
+  }
+}
+
+proof fn same_origins_give_same_lookups(a: Segments, b: Segments, count: Int, position: Position) {
+  require 0 <= count <= a.list.size, a.list.size == b.list.size
+  require every at in 0..a.list.size {
+    a.list[at].start == b.list[at].start and a.resolve(a.list[at].tag) == b.resolve(b.list[at].tag)
+  }
+
+  decreases count
+  claim a.resolve(tag_in(a.list[..count], position)) == b.resolve(tag_in(b.list[..count], position))
+
+  if count > 0 { same_origins_give_same_lookups(a, b, count - 1, position) }
+}
