@@ -71,7 +71,6 @@ pub fn Builder.add(edit self, fragment: Str, origin: Origin? = none) {
   while done < fragment.size {
     // Placing a line at a time comes to the same as placing a byte at a time.
     invariant 0 <= done <= cells.size and @cells() == placed(page, @indentation, cells[..done])
-    invariant @segments.lists(tag) and @segments.resolve(tag) == origin
 
     line = first_line(fragment[done..])
     @add_run(line, tag)

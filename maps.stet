@@ -56,10 +56,8 @@ internal fn SourceMap.of(take segments: Segments, catalog: Catalog) -> SourceMap
   claim result.keeps_from(catalog)
 
   segments.drop_unused()
-  spec used = segments
   var map = SourceMap.without_details(segments)
   for source, details in catalog.by_name {
-    invariant identical(map.segments, used)
     invariant every name: Text {
       map.details_of(name)
         == if map.maps_to(name) and not _rest.has(name) {

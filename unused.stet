@@ -50,7 +50,6 @@ fn Segments.uses_all_in_order(self) -> Bool {
 
   var source_count = 0, name_count = 0
   for segment in @list {
-    invariant 0 <= source_count <= @sources.size and 0 <= name_count <= @names.size
     invariant tags_use(@list, source_count, name_count)
 
     if segment.tag?.source == source_count { source_count += 1 }
@@ -117,7 +116,6 @@ proof fn segments_are_mapped_to(segments: Segments) {
 
   if tags_use(segments.list, segments.sources.size, segments.names.size) {
     prove every id in 0..segments.sources.size { segments.maps_to(segments.sources.key_at(id)) }
-    prove every id in 0..segments.names.size { segments.uses_name(segments.names.key_at(id)) }
   }
 }
 

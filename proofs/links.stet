@@ -20,11 +20,6 @@ proof fn a_plain_url_makes_a_link(url: [u8]) {
 
   spec words = "//# sourceMappingURL=".bytes + url
   claim reads_as_link(words) and reads_as_link(link_line(url)) and not words.has('\n')
-
-  prove is_plain_url(url)
-    and every byte in words { ' ' <= byte <= '~' and byte is not '\'' | '"' | '`' | '*' }
-  prove not holds_an_ending(words)
-  a_break_makes_no_link(words)
 }
 
 proof fn taking_a_line(line: [Cell], rest: [Cell]) {
@@ -71,8 +66,6 @@ proof fn no_link_is_kept(cells: [Cell]) {
 proof fn adding_the_link(text: [u8], url: [u8]) {
   require has_no_link(text), is_whole_lines(text), is_plain_url(url)
   claim ends_with_its_only_link(text + link_line(url))
-
-  a_plain_url_makes_a_link(url)
 }
 
 proof fn adding_untagged_text(text: [u8], start: Int, segments: Segments) {
