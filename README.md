@@ -87,13 +87,13 @@ demo/main.stet compiles a file, minifies it, and traces a position back through 
 - An old link is a line that starts with `//# sourceMappingURL=` or `//@ sourceMappingURL=`, after any spaces and tabs. It's removed whole, with its line break, wherever it is. A link that follows other text on its line stays.
 - A line isn't a link if it holds a CR, U+2028, U+2029, a single quote, a double quote, a backtick or `*/`, since code may follow those. It stays whole, with its origins. One CR at its end, before any LF, doesn't count.
 - **A plain link is removed even if it's inside a string or a comment,** since the text alone can't tell.
-- **Put an LF after each library that you append,** as in `out.append(library)` and then `out.add_line()`. Many end with a link and no LF. Code that's appended straight after one is on the link's line, and is removed with it.
+- **Put an LF after each library that you append,** as in `out.append(library)` and then `out.add_line()`. Many end with a link and no LF. Code that's appended straight after one is on the link's line, so it's commented out, and linking may remove it.
 - If what's left isn't empty and doesn't end with an LF, one is put before the link. That LF and the link map to nothing, and a source that only old links came from is dropped.
 - An inline map includes its sources' texts. To leave them out, link `Output { ..output, map: output.map.without_texts() }`.
 
 Lookups are binary searches. With a million tagged fragments or copied characters, building, indenting, composing and decoding each take under a second. Linking takes about as long as indenting, apart from encoding an inline map. `append` and an Output's methods copy, so for deep nesting, pass one Builder down. A decoded map keeps a copy of its root for each source.
 
-Sources and names have no length limit. Appending, indenting, wrapping, linking, renaming and chaining pay for each one's length once, however many segments have it. `add` and the calls that copy text pay for their origin's once for each call, and `origin_at` copies the ones that it returns.
+Sources and names have no length limit. Appending, indenting, wrapping, linking, renaming and chaining take time in step with the texts and encoded maps involved, however many segments share a long one. `add` and the calls that copy text pay for their origin's length once in each call, and `origin_at` copies the ones that it returns.
 
 A text is read once when it's given, for an index of 8 bytes a line, so showing a line only costs that line's length. Maps share a text and don't copy it, but `sources` and `encode` do. Two texts that were given separately are compared when they meet. Encoding, decoding and showing all the 250,000 lines of a 10 MB source takes under a second.
 

@@ -188,6 +188,7 @@ pub fn Builder.append(edit self, output: Output) {
 }
 
 // Appends the whole lines between two offsets of an output's text. `line` is the first one's index.
+// Calls for the same output share a transfer, so that its long names aren't read again for each.
 fn Builder.append_lines(
   edit self,
   output: Output,
@@ -345,6 +346,7 @@ pub fn Output.wrapped(self, opening: Str, closing: Str, origin: Origin? = none) 
   out.finish()
 }
 
+// Only call this for text that isn't empty, so that sources are listed in the order of first use.
 fn Builder.tag_for(edit self, origin: Origin) -> Tag {
   claim @segments.resolve(result) == origin and @cells() == (old self).cells()
 

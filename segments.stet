@@ -90,7 +90,7 @@ fn Segments.started_by(self, position: Position) -> Size {
   @list.partition_point(segment => not position.is_before(segment.start))
 }
 
-pub fn Segments.origin_of(self, tag: Tag) -> Origin {
+fn Segments.origin_of(self, tag: Tag) -> Origin {
   require @lists(tag)
   claim some(result) == @resolve(tag)
 
@@ -161,6 +161,7 @@ fn is_redundant(earlier: [Segment], segment: Segment) -> Bool {
   last.tag == segment.tag and (segment.tag is none or last.start.line == segment.start.line)
 }
 
+// Whether the tag's indexes are in this table's lists.
 pub fn Segments.lists(self, tag: Tag?) -> Bool { is_listed(tag, @sources.size, @names.size) }
 
 fn is_listed(tag: Tag?, source_count: Size, name_count: Size) -> Bool {
