@@ -8,7 +8,8 @@ import ./cells {
   end_after_run, end_of, end_on_same_line, is_run, margin, place_after, placed, placing_a_run,
   placing_in_parts, placing_keeps_tags, placing_plainly, separator, stamped, tagged,
 }
-import ./details { Catalog, Details }
+import ./details { Details }
+import ./drafts { Draft }
 import ./maps { SourceMap }
 import ./positions { Origin, Position, columns_for, width }
 import ./segments { Segments, Tag }
@@ -22,23 +23,22 @@ pub type Indent = Text where not it.has('\n')
 pub type Builder {
   text: Text,
   end: Position,
-  segments: Segments,
-  internal readonly catalog: Catalog,
+  internal readonly draft: Draft,
   internal readonly indentation: Indent,
 }
-  claim @end == end_of(@text) and @segments.ends_by(@end)
+  claim @end == end_of(@text) and @draft.segments.ends_by(@end)
   claim every pub method { @indentation == old @indentation }
 
   // What's been written keeps its text and its origins. A body can put another builder in this
   // one's place, so `indented` has its own law, in proved.stet.
   claim every pub method except [indented] { (old self).cells().is_prefix_of(@cells()) }
   claim every pub method except [indented, append, add_source_text, ignore_source] {
-    identical(@catalog, old @catalog)
+    identical(@draft.catalog, old @draft.catalog)
   }
 
 // The claims describe a builder or an output as its bytes, each with the origin that a lookup
 // gives.
-internal spec fn Builder.cells(self) -> [Cell] { cells_of(@text, @segments) }
+internal spec fn Builder.cells(self) -> [Cell] { cells_of(@text, @draft.segments) }
 internal spec fn Output.cells(self) -> [Cell] { cells_of(@text, @map.segments) }
 
 // An output only brings the details of a source that one of its characters comes from.
@@ -49,15 +49,11 @@ internal spec fn Output.brought_by(self, cells: [Cell], source: Str) -> Details 
 }
 
 pub fn Builder.new() -> Builder {
-  claim result.cells() == [] and result.indentation == "" and result.catalog.by_name.is_empty()
+  claim result.cells() == []
+    and result.indentation == ""
+    and result.draft.catalog.by_name.is_empty()
 
-  Builder {
-    text: "",
-    end: Position { line: 0, column: 0 },
-    segments: Segments(),
-    catalog: Catalog(),
-    indentation: "",
-  }
+  Builder { text: "", end: Position { line: 0, column: 0 }, draft: Draft(), indentation: "" }
 }
 
 // Appends a fragment, which may have several lines. All of it maps to `origin`.
@@ -103,7 +99,7 @@ pub fn Builder.add_copied(edit self, text: Str, start: Origin) {
     // The position is in the copied text, so the builder's indentation doesn't count.
     invariant 0 <= done <= text.size and position == end_of(text.bytes[..done])
     invariant @cells() == placed(page, @indentation, cells[..done])
-    invariant @segments.resolve(first) == start
+    invariant @draft.segments.resolve(first) == start
 
     character = first_columns(text[done..], 1)
     if done == 0 {
@@ -148,7 +144,7 @@ pub fn Builder.add_copied_lines(edit self, text: Str, start: Origin) {
   while done < text.size {
     invariant 0 <= done <= cells.size and @cells() == placed(page, @indentation, cells[..done])
     invariant done == text.size or index == text.bytes[..done].count(byte => byte == '\n')
-    invariant @segments.resolve(first) == start
+    invariant @draft.segments.resolve(first) == start
 
     line = first_line(text[done..])
     if index == 0 {
@@ -180,7 +176,8 @@ pub fn Builder.space_or_break(edit self, next: Str, line_width: Size) {
 pub fn Builder.append(edit self, output: Output) {
   claim @cells() == placed((old self).cells(), @indentation, output.cells())
   claim every name: Text {
-    @catalog.details_of(name) == (old @catalog).details_of(name).met(output.brings(name))
+    @draft.catalog.details_of(name)
+      == (old @draft.catalog).details_of(name).met(output.brings(name))
   }
 
   var transfer = Transfer()
@@ -198,16 +195,16 @@ fn Builder.append_lines(
   edit transfer: Transfer,
 ) {
   proved require start <= end <= output.text.size
-  proved require transfer.is_between(output.map, [], @segments, @catalog)
+  proved require transfer.is_between(output.map, [], @draft)
   proved require end_of(output.text.bytes[..start]) == Position { line, column: 0 }
   proved require end == output.text.size or (end > 0 and output.text[end - 1] == '\n')
 
   spec cells = output.cells()[start..end]
   claim @cells() == placed((old self).cells(), @indentation, cells)
-  claim @indentation == old @indentation
-    and transfer.is_between(output.map, [], @segments, @catalog)
+  claim @indentation == old @indentation and transfer.is_between(output.map, [], @draft)
   claim every name: Text {
-    @catalog.details_of(name) == (old @catalog).details_of(name).met(output.brought_by(cells, name))
+    @draft.catalog.details_of(name)
+      == (old @draft.catalog).details_of(name).met(output.brought_by(cells, name))
   }
 
   spec page = @cells()
@@ -216,10 +213,10 @@ fn Builder.append_lines(
     // The position is in the appended text, where its own map applies.
     invariant start <= done <= end and position == end_of(output.text.bytes[..done])
     invariant @cells() == placed(page, @indentation, cells[..done - start])
-    invariant transfer.is_between(output.map, [], @segments, @catalog)
+    invariant transfer.is_between(output.map, [], @draft)
     invariant every name: Text {
-      @catalog.details_of(name)
-        == (old @catalog).details_of(name).met(output.brought_by(cells[..done - start], name))
+      @draft.catalog.details_of(name)
+        == (old @draft.catalog).details_of(name).met(output.brought_by(cells[..done - start], name))
     }
 
     run = output.run_at(done, position)
@@ -234,16 +231,16 @@ fn Builder.append_lines(
 
 // Returns this builder's tag for the origin that another map has at this position.
 fn Builder.carry(edit self, from: SourceMap, position: Position, edit transfer: Transfer) -> Tag? {
-  proved require transfer.is_between(from, [], @segments, @catalog)
-  claim transfer.is_between(from, [], @segments, @catalog) and @cells() == (old self).cells()
-  claim @segments.lists(result) and @segments.resolve(result) == from.lookup(position)
+  proved require transfer.is_between(from, [], @draft)
+  claim transfer.is_between(from, [], @draft) and @cells() == (old self).cells()
+  claim @draft.segments.lists(result) and @draft.segments.resolve(result) == from.lookup(position)
   claim if from.lookup(position) is some(origin) {
-    @catalog.is_with(old @catalog, origin.source, from.details_of(origin.source))
+    @draft.catalog.is_with(old @draft.catalog, origin.source, from.details_of(origin.source))
   } else {
-    identical(@catalog, old @catalog)
+    identical(@draft.catalog, old @draft.catalog)
   }
 
-  transfer.carry(from, [], try from.segments.tag_at(position), edit @segments, edit @catalog)
+  transfer.carry(from, [], try from.segments.tag_at(position), edit @draft)
 }
 
 // Returns the text from this offset to the end of its segment or its line.
@@ -284,24 +281,24 @@ pub fn Builder.indented<E>(edit self, indent: Indent, body: fn(edit Builder) fai
 
 // Gives a source its text, before or after its fragments. A second, different text is a clash.
 pub fn Builder.add_source_text(edit self, source: Str, take text: Text) {
-  claim @catalog.is_with(old @catalog, source, Details.of_text(old text))
+  claim @draft.catalog.is_with(old @draft.catalog, source, Details.of_text(old text))
   claim @cells() == (old self).cells()
 
-  @catalog.add(source, Details.of_text(text))
+  @draft.catalog.add(source, Details.of_text(text))
 }
 
 // Marks a source as one that a debugger should skip.
 pub fn Builder.ignore_source(edit self, source: Str) {
-  claim @catalog.is_with(old @catalog, source, Details { is_ignored: true })
+  claim @draft.catalog.is_with(old @draft.catalog, source, Details { is_ignored: true })
   claim @cells() == (old self).cells()
 
-  @catalog.add(source, Details { is_ignored: true })
+  @draft.catalog.add(source, Details { is_ignored: true })
 }
 
 // The map keeps texts and marks only for the sources that some position maps to.
 pub fn Builder.finish(take self) -> Output {
   claim result.cells() == (old self).cells()
-  claim result.map.keeps_from(old @catalog)
+  claim result.map.keeps_from(old @draft.catalog)
   claim every name: Text {
     if any_comes_from(result.cells(), name) { result.map.maps_to(name) }
   }
@@ -311,12 +308,12 @@ pub fn Builder.finish(take self) -> Output {
   }
 
   // Text that someone appends later, such as a link to the map, mustn't inherit the last origin.
-  @segments.mark_tag(@end, none)
+  @draft.segments.mark_tag(@end, none)
   prove every at in 0..@text.size { @cells()[at] == (old self).cells()[at] } by {
     if columns_for(@text[at]) > 0 { characters_advance(@text, at) }
   }
 
-  Output { text: @text, map: SourceMap.of(@segments, @catalog) }
+  Output { text: @text, map: SourceMap.of(@draft) }
 }
 
 // Returns this output with all of its lines indented, apart from empty ones.
@@ -348,18 +345,18 @@ pub fn Output.wrapped(self, opening: Str, closing: Str, origin: Origin? = none) 
 
 // Only call this for text that isn't empty, so that sources are listed in the order of first use.
 fn Builder.tag_for(edit self, origin: Origin) -> Tag {
-  claim @segments.resolve(result) == origin and @cells() == (old self).cells()
+  claim @draft.segments.resolve(result) == origin and @cells() == (old self).cells()
 
-  @segments.tag_for(origin)
+  @draft.segments.tag_for(origin)
 }
 
 // Indentation waits for a line's first byte, so that an empty line gets no trailing spaces.
 fn Builder.add_run(edit self, run: Str, tag: Tag?) {
-  proved require not run.is_empty() and is_run(run) and @segments.lists(tag)
+  proved require not run.is_empty() and is_run(run) and @draft.segments.lists(tag)
 
-  spec origin = (old @segments).resolve(tag)
+  spec origin = (old @draft.segments).resolve(tag)
   claim @cells() == placed((old self).cells(), @indentation, stamped(run, origin))
-  claim @indentation == old @indentation and @segments.has_texts_of(old @segments)
+  claim @indentation == old @indentation and @draft.segments.has_texts_of(old @draft.segments)
 
   proof placing_a_run(@cells(), @indentation, stamped(run, origin))
   if @is_at_line_start() and not @indentation.is_empty() and run[0] != '\n' and run[0] != '\r' {
@@ -372,27 +369,29 @@ fn Builder.add_run(edit self, run: Str, tag: Tag?) {
 fn Builder.is_at_line_start(self) -> Bool { @text.is_empty() or @text.bytes.last() == '\n' }
 
 fn Builder.write(edit self, run: Str, tag: Tag?) {
-  proved require not run.is_empty() and is_run(run) and @segments.lists(tag)
+  proved require not run.is_empty() and is_run(run) and @draft.segments.lists(tag)
 
-  spec origin = (old @segments).resolve(tag)
+  spec origin = (old @draft.segments).resolve(tag)
   claim @cells() == (old self).cells() + stamped(run, origin)
-  claim @indentation == old @indentation and @segments.has_texts_of(old @segments)
+  claim @indentation == old @indentation and @draft.segments.has_texts_of(old @draft.segments)
 
   spec start = @text.size
-  @segments.mark_tag(@end, tag)
+  @draft.segments.mark_tag(@end, tag)
   @text.add(run)
   @end = @end.after(run)
 
   proof end_after_run(@text, start, @text.size)
 
   // The earlier characters all start before the mark, and the new ones are on its line.
-  prove every at in 0..start { cells_of(@text, @segments)[at] == (old self).cells()[at] } by {
+  prove every at in 0..start {
+    cells_of(@text, @draft.segments)[at] == (old self).cells()[at]
+  } by {
     prove @text.bytes[..at] == (old @text).bytes[..at]
     if columns_for(@text[at]) > 0 { characters_advance(old @text, at) }
   }
 
   prove every at in start..@text.size {
-    cells_of(@text, @segments)[at] == cell(run[at - start], origin)
+    cells_of(@text, @draft.segments)[at] == cell(run[at - start], origin)
   } by {
     end_on_same_line(@text, start, at)
   }

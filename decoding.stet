@@ -7,6 +7,7 @@ must only panic explicitly
 
 import json { Json }
 import ./details { Catalog, Details }
+import ./drafts { Draft }
 import ./extras { Extras, read_extras }
 import ./positions { Position }
 import ./segments { Segment, Segments, Tag, tag_in }
@@ -87,9 +88,7 @@ pub spec fn text_allowed(sources: [Text?], names: [Text]) -> Int {
   sources.sum(source => 1025 + (source?.size else 0)) + names.sum(name => name.size)
 }
 
-pub data Decoded { segments: Segments, catalog: Catalog }
-
-pub fn from_json(encoded: Str) -> Decoded fails DecodeError {
+pub fn from_json(encoded: Str) -> Draft fails DecodeError {
   claim if succeeds { result.segments.is_closed() }
   claim succeeds == (json.decode<Document>(encoded) returns document and document.is_valid())
   claim if succeeds and json.decode<Document>(encoded) returns document {
@@ -109,7 +108,7 @@ pub fn from_json(encoded: Str) -> Decoded fails DecodeError {
   }
 
   segments = from_document(document)
-  Decoded { segments, catalog: catalog_of(document, read_extras(encoded)) }
+  Draft { segments, catalog: catalog_of(document, read_extras(encoded)) }
 }
 
 fn catalog_of(document: Document, extras: Extras) -> Catalog {

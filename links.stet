@@ -55,10 +55,10 @@ fn Output.ready_to_link(self) -> Output {
   while done < @text.size {
     invariant done == @text.size
       or end_of(@text.bytes[..done]) == Position { line: index, column: 0 }
-    invariant transfer.is_between(@map, [], out.segments, out.catalog)
+    invariant transfer.is_between(@map, [], out.draft)
     invariant out.cells() + without_links(@cells()[done..]) == without_links(@cells())
     invariant every name: Text {
-      out.catalog.details_of(name) == @brought_by(out.cells(), name)
+      out.draft.catalog.details_of(name) == @brought_by(out.cells(), name)
     }
 
     line = first_line(@text[done..])

@@ -5,6 +5,7 @@ part sources
 import json
 import ./decoding
 import ./details { Catalog, Details }
+import ./drafts { Draft }
 import ./encoding
 import ./extras { read_extras }
 import ./lines { line_in }
@@ -49,12 +50,17 @@ spec fn ties_are_in_output_order(entries: [Entry]) -> Bool {
   }
 }
 
-internal fn SourceMap.of(take segments: Segments, catalog: Catalog) -> SourceMap {
-  proved require segments.is_closed()
-  claim every position: Position { result.lookup(position) == (old segments).lookup(position) }
-  claim result.segments.text_size() <= (old segments).text_size()
-  claim result.keeps_from(catalog)
+internal fn SourceMap.of(take draft: Draft) -> SourceMap {
+  proved require draft.segments.is_closed()
+  claim every position: Position {
+    result.lookup(position) == (old draft).segments.lookup(position)
+  }
 
+  claim result.segments.text_size() <= (old draft).segments.text_size()
+  claim result.keeps_from((old draft).catalog)
+
+  var segments = take draft.segments
+  catalog = draft.catalog
   segments.drop_unused()
   var map = SourceMap.without_details(segments)
   for source, details in catalog.by_name {
@@ -210,24 +216,24 @@ fn SourceMap.retagged(self, routes: Routes) -> SourceMap {
 
   claim result.gathers(position => routes.brought(self, tag_in(@segments.list, position)))
 
-  var composed = Segments(), catalog = Catalog(), transfers = Transfers()
+  var draft = Draft(), transfers = Transfers()
   for at, segment in @segments.list {
-    invariant if @segments.list[..at].last()?.tag is none { composed.is_closed() }
-    invariant transfers.are_between(self, routes, composed, catalog)
+    invariant if @segments.list[..at].last()?.tag is none { draft.segments.is_closed() }
+    invariant transfers.are_between(self, routes, draft)
     invariant every position: Position {
-      composed.lookup(position) == routes.traced(self, tag_in(@segments.list[..at], position))
+      draft.segments.lookup(position) == routes.traced(self, tag_in(@segments.list[..at], position))
     }
 
     invariant every name: Text, bound: Details {
-      bound.includes(catalog.details_of(name)) == every done in @segments.list[..at] {
+      bound.includes(draft.catalog.details_of(name)) == every done in @segments.list[..at] {
         if routes.traced(self, done.tag) is some(found) and found.source == name {
           bound.includes(routes.brought(self, done.tag))
         }
       }
     }
 
-    tag = transfers.follow(self, routes, segment.tag, edit composed, edit catalog)
-    composed.mark_tag(segment.start, tag)
+    tag = transfers.follow(self, routes, segment.tag, edit draft)
+    draft.segments.mark_tag(segment.start, tag)
   }
 
   prove every at, segment in @segments.list {
@@ -236,7 +242,7 @@ fn SourceMap.retagged(self, routes: Routes) -> SourceMap {
     tag_is_last_started(@segments.list, segment.start, at + 1)
   }
 
-  SourceMap.of(composed, catalog)
+  SourceMap.of(draft)
 }
 
 // Takes one stage's answer, and looks it up in the stage before.
@@ -287,8 +293,7 @@ pub fn SourceMap.decode(encoded: Str) -> SourceMap fails decoding.DecodeError {
     result.segments.text_size() <= decoding.text_allowed(document.sources, document.names)
   }
 
-  decoded = decoding.from_json(encoded)
-  SourceMap.of(decoded.segments, decoded.catalog)
+  SourceMap.of(decoding.from_json(encoded))
 }
 
 // Both ends are included.

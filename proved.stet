@@ -26,8 +26,8 @@ pub fn indent_any_body(
     and inner.cells() == (old out).cells()
     and inner.indentation.bytes == (old out).indentation.bytes + indent.bytes
   claim out.cells() == left.cells() and out.indentation == (old out).indentation
-  claim given.last() is some(inner) and identical(inner.catalog, (old out).catalog)
-  claim identical(out.catalog, left.catalog)
+  claim given.last() is some(inner) and identical(inner.draft.catalog, (old out).draft.catalog)
+  claim identical(out.draft.catalog, left.draft.catalog)
   claim fails == should_fail
 
   out.indented(indent, (edit body) => {

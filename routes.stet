@@ -1,9 +1,10 @@
 // Where chaining or renaming takes each of a map's tags.
 
-import ./details { Catalog, Details }
+import ./details { Details }
+import ./drafts { Draft }
 import ./maps { SourceMap }
 import ./positions { Origin }
-import ./segments { Segments, Tag }
+import ./segments { Tag }
 import ./transfer { Transfer }
 
 // What becomes of a map's sources, by their indexes. Each is chained through its stage, or else
@@ -21,25 +22,24 @@ pub fn Transfers.follow(
   map: SourceMap,
   routes: Routes,
   tag: Tag?,
-  edit segments: Segments,
-  edit catalog: Catalog,
+  edit draft: Draft,
 ) -> Tag? {
-  proved require map.segments.lists(tag) and @are_between(map, routes, segments, catalog)
-  claim @are_between(map, routes, segments, catalog) and segments.only_adds_texts_to(old segments)
-  claim segments.lists(result) and segments.resolve(result) == routes.traced(map, tag)
+  proved require map.segments.lists(tag) and @are_between(map, routes, draft)
+  claim @are_between(map, routes, draft) and draft.segments.only_adds_texts_to(old draft.segments)
+  claim draft.segments.lists(result) and draft.segments.resolve(result) == routes.traced(map, tag)
   claim if routes.traced(map, tag) is some(found) {
-    catalog.is_with(old catalog, found.source, routes.brought(map, tag))
+    draft.catalog.is_with(old draft.catalog, found.source, routes.brought(map, tag))
   } else {
-    identical(catalog, old catalog)
+    identical(draft.catalog, old draft.catalog)
   }
 
   known = try tag
   if routes.stages.get(known.source) is some(earlier) {
     found = try earlier.segments.tag_at(known.position())
     edit transfer = @by_stage.get_or_insert(known.source, Transfer())
-    transfer.carry(earlier, [], found, edit segments, edit catalog)
+    transfer.carry(earlier, [], found, edit draft)
   } else {
-    @own.carry(map, routes.new_names, known, edit segments, edit catalog)
+    @own.carry(map, routes.new_names, known, edit draft)
   }
 }
 
@@ -60,14 +60,8 @@ pub spec fn Routes.brought(self, map: SourceMap, tag: Tag?) -> Details {
   map.details_of(origin.source)
 }
 
-pub spec fn Transfers.are_between(
-  self,
-  map: SourceMap,
-  routes: Routes,
-  segments: Segments,
-  catalog: Catalog,
-) -> Bool {
-  @own.is_between(map, routes.new_names, segments, catalog) and every id, transfer in @by_stage {
-    routes.stages.get(id) is some(earlier) and transfer.is_between(earlier, [], segments, catalog)
+pub spec fn Transfers.are_between(self, map: SourceMap, routes: Routes, draft: Draft) -> Bool {
+  @own.is_between(map, routes.new_names, draft) and every id, transfer in @by_stage {
+    routes.stages.get(id) is some(earlier) and transfer.is_between(earlier, [], draft)
   }
 }

@@ -1,9 +1,9 @@
 // Carries tags from a finished map into one that's being built, with their sources' details.
 
-import ./details { Catalog }
+import ./drafts { Draft }
 import ./maps { SourceMap }
 import ./positions { Origin }
-import ./segments { Segments, Tag }
+import ./segments { Tag }
 
 // In bytes. Looking up a text this short again costs less than remembering where it went.
 const max_short_size = 256
@@ -18,24 +18,23 @@ pub type Transfer {
 
 pub fn Transfer.new() -> Transfer { Transfer {} }
 
-// Returns the tag that means the same in `segments`, and gives `catalog` its source's details. The
+// Returns the tag that means the same in the draft, and gives the draft its source's details. The
 // source arrives under its new name, if `new_names` has one at its index.
 pub fn Transfer.carry(
   edit self,
   from: SourceMap,
   new_names: [Text],
   tag: Tag,
-  edit segments: Segments,
-  edit catalog: Catalog,
+  edit draft: Draft,
 ) -> Tag {
-  proved require from.segments.lists(tag) and @is_between(from, new_names, segments, catalog)
-  claim @is_between(from, new_names, segments, catalog)
-  claim segments.only_adds_texts_to(old segments)
+  proved require from.segments.lists(tag) and @is_between(from, new_names, draft)
+  claim @is_between(from, new_names, draft)
+  claim draft.segments.only_adds_texts_to(old draft.segments)
   claim from.segments.resolve(tag) is some(origin)
-    and segments.resolve(result)
+    and draft.segments.resolve(result)
       == Origin { ..origin, source: name_of(from, new_names, tag.source) }
-    and catalog.is_with(
-      old catalog,
+    and draft.catalog.is_with(
+      old draft.catalog,
       name_of(from, new_names, tag.source),
       from.details_of(origin.source),
     )
@@ -44,15 +43,15 @@ pub fn Transfer.carry(
 
   // Meeting may compare two long texts, so it's done once for each source too.
   if from.details_by_index(tag.source) is some(details) and @met.add(tag.source) {
-    catalog.add(source, details)
+    draft.catalog.add(source, details)
   }
 
   var carried = tag
   carried.source =
-    recalled(edit @long_sources, tag.source, source, () => segments.add_source(source))
+    recalled(edit @long_sources, tag.source, source, () => draft.segments.add_source(source))
   if tag.name is some(index) {
     name = from.segments.names.key_at(index)
-    carried.name = recalled(edit @long_names, index, name, () => segments.add_name(name))
+    carried.name = recalled(edit @long_names, index, name, () => draft.segments.add_name(name))
   }
 
   carried
@@ -70,27 +69,21 @@ fn recalled(edit known: Map<Size, Size>, index: Size, text: Str, add: fn() -> Si
 }
 
 // Whether all that it remembers is true of these.
-pub spec fn Transfer.is_between(
-  self,
-  from: SourceMap,
-  new_names: [Text],
-  segments: Segments,
-  catalog: Catalog,
-) -> Bool {
+pub spec fn Transfer.is_between(self, from: SourceMap, new_names: [Text], draft: Draft) -> Bool {
   (sources, names) = (from.segments.sources, from.segments.names)
   (every index, new in @long_sources {
     index < sources.size
-      and new < segments.sources.size
-      and segments.sources.key_at(new) == (new_names.get(index) else sources.key_at(index))
+      and new < draft.segments.sources.size
+      and draft.segments.sources.key_at(new) == (new_names.get(index) else sources.key_at(index))
   })
     and (every index, new in @long_names {
       index < names.size
-        and new < segments.names.size
-        and segments.names.key_at(new) == names.key_at(index)
+        and new < draft.segments.names.size
+        and draft.segments.names.key_at(new) == names.key_at(index)
     })
     and every index in @met {
       index < sources.size
-        and catalog.details_of(new_names.get(index) else sources.key_at(index))
+        and draft.catalog.details_of(new_names.get(index) else sources.key_at(index))
           .includes(from.details_of(sources.key_at(index)))
     }
 }
