@@ -3,6 +3,7 @@
 part links, proofs/links
 
 import codec
+import ./carrying { Carrier }
 import ./cells {
   Cell, any_comes_from, cell, cells_of, characters_advance, copied, copied_lines, copying_a_run,
   end_after_run, end_of, end_on_same_line, is_run, margin, place_after, placed, placing_a_run,
@@ -13,7 +14,6 @@ import ./drafts { Draft }
 import ./maps { SourceMap }
 import ./positions { Origin, Position, columns_for, width }
 import ./segments { Segments, Tag }
-import ./transfer { Transfer }
 
 pub data Output { text: Text, map: SourceMap }
 
@@ -180,28 +180,30 @@ pub fn Builder.append(edit self, output: Output) {
       == (old @draft.catalog).details_of(name).met(output.brings(name))
   }
 
-  var transfer = Transfer()
-  @append_lines(output, 0, output.text.size, 0, edit transfer)
+  var carrier = Carrier(output.map)
+  @append_lines(output, 0, output.text.size, 0, edit carrier)
 }
 
 // Appends the whole lines between two offsets of an output's text. `line` is the first one's index.
-// Calls for the same output share a transfer, so that its long names aren't read again for each.
+// Calls for the same output share a carrier, so that its long names aren't read again for each.
 fn Builder.append_lines(
   edit self,
   output: Output,
   start: Size,
   end: Size,
   line: Size,
-  edit transfer: Transfer,
+  edit carrier: Carrier,
 ) {
   proved require start <= end <= output.text.size
-  proved require transfer.is_between(output.map, [], @draft)
+  proved require carrier.is_plain_for(output.map) and carrier.agrees_with(@draft)
   proved require end_of(output.text.bytes[..start]) == Position { line, column: 0 }
   proved require end == output.text.size or (end > 0 and output.text[end - 1] == '\n')
 
   spec cells = output.cells()[start..end]
   claim @cells() == placed((old self).cells(), @indentation, cells)
-  claim @indentation == old @indentation and transfer.is_between(output.map, [], @draft)
+  claim @indentation == old @indentation
+    and carrier.is_plain_for(output.map)
+    and carrier.agrees_with(@draft)
   claim every name: Text {
     @draft.catalog.details_of(name)
       == (old @draft.catalog).details_of(name).met(output.brought_by(cells, name))
@@ -213,34 +215,22 @@ fn Builder.append_lines(
     // The position is in the appended text, where its own map applies.
     invariant start <= done <= end and position == end_of(output.text.bytes[..done])
     invariant @cells() == placed(page, @indentation, cells[..done - start])
-    invariant transfer.is_between(output.map, [], @draft)
+    invariant carrier.is_plain_for(output.map) and carrier.agrees_with(@draft)
     invariant every name: Text {
       @draft.catalog.details_of(name)
         == (old @draft.catalog).details_of(name).met(output.brought_by(cells[..done - start], name))
     }
 
     run = output.run_at(done, position)
-    tag = @carry(output.map, position, edit transfer)
+    spec before = @cells()
+    tag = carrier.carry_at(position, edit @draft)
+    prove @cells() == before
     @add_run(run, tag)
     proof placing_in_parts(page, @indentation, cells, done - start, done - start + run.size)
     proof end_after_run(output.text, done, done + run.size)
     position = position.after(run)
     done += run.size
   }
-}
-
-// Returns this builder's tag for the origin that another map has at this position.
-fn Builder.carry(edit self, from: SourceMap, position: Position, edit transfer: Transfer) -> Tag? {
-  proved require transfer.is_between(from, [], @draft)
-  claim transfer.is_between(from, [], @draft) and @cells() == (old self).cells()
-  claim @draft.segments.lists(result) and @draft.segments.resolve(result) == from.lookup(position)
-  claim if from.lookup(position) is some(origin) {
-    @draft.catalog.is_with(old @draft.catalog, origin.source, from.details_of(origin.source))
-  } else {
-    identical(@draft.catalog, old @draft.catalog)
-  }
-
-  transfer.carry(from, [], try from.segments.tag_at(position), edit @draft)
 }
 
 // Returns the text from this offset to the end of its segment or its line.

@@ -51,11 +51,11 @@ fn Output.ready_to_link(self) -> Output {
 
   claim has_no_link(result.text) and is_whole_lines(result.text) and result.tags_nothing_after()
 
-  var out = Builder(), transfer = Transfer(), done = 0, index = 0
+  var out = Builder(), carrier = Carrier(@map), done = 0, index = 0
   while done < @text.size {
     invariant done == @text.size
       or end_of(@text.bytes[..done]) == Position { line: index, column: 0 }
-    invariant transfer.is_between(@map, [], out.draft)
+    invariant carrier.is_plain_for(@map) and carrier.agrees_with(out.draft)
     invariant out.cells() + without_links(@cells()[done..]) == without_links(@cells())
     invariant every name: Text {
       out.draft.catalog.details_of(name) == @brought_by(out.cells(), name)
@@ -68,7 +68,7 @@ fn Output.ready_to_link(self) -> Output {
     proof placing_plainly(out.cells(), cells)
     proof end_after_run(@text, done, done + line.size)
     if not is_link(line) {
-      out.append_lines(self, done, done + line.size, index, edit transfer)
+      out.append_lines(self, done, done + line.size, index, edit carrier)
     }
 
     done += line.size

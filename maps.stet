@@ -3,6 +3,7 @@
 part sources
 
 import json
+import ./carrying { Carrier }
 import ./decoding
 import ./details { Catalog, Details }
 import ./drafts { Draft }
@@ -10,7 +11,7 @@ import ./encoding
 import ./extras { read_extras }
 import ./lines { line_in }
 import ./positions { Origin, Position, Span }
-import ./routes { Routes, Transfers }
+import ./routes { Routes }
 import ./segments { Segments, covers, tag_has_a_segment, tag_in, tag_is_last_started }
 
 // A tagged segment, under the place in a source that it came from.
@@ -168,9 +169,9 @@ pub fn SourceMap.through(self, source: Str, earlier: SourceMap) -> SourceMap {
     }
   }
 
-  var stages = Map<Size, read SourceMap>()
-  if @segments.sources.position(source) is some(id) { stages[id] = earlier }
-  @retagged(Routes { stages })
+  var stages = Map<Size, Carrier>()
+  if @segments.sources.position(source) is some(id) { stages[id] = Carrier(earlier) }
+  Routes { own: Carrier(self), stages }.retagged()
 }
 
 // Chains this map through the stages that made its sources, each under the name of its output. An
@@ -193,56 +194,23 @@ pub fn SourceMap.through_all(self, stages: Map<Text, SourceMap>) -> SourceMap {
     if @lookup(position) is none { result.lookup(position) is none }
   }
 
-  var by_index = Map<Size, read SourceMap>()
+  var by_index = Map<Size, Carrier>()
   for id in 0..@segments.sources.size {
     invariant every index: Size {
       identical(
         by_index.get(index),
-        if index < id { stages.get(@segments.sources.key_at(index)) } else { none },
+        if index < id and stages.get(@segments.sources.key_at(index)) is some(earlier) {
+          Carrier(earlier)
+        } else {
+          none
+        },
       )
     }
 
-    if stages.get(@segments.sources.key_at(id)) is some(earlier) { by_index[id] = earlier }
+    if stages.get(@segments.sources.key_at(id)) is some(earlier) { by_index[id] = Carrier(earlier) }
   }
 
-  @retagged(Routes { stages: by_index })
-}
-
-// Returns a map in which each origin is replaced by the one that its source's route leads to.
-fn SourceMap.retagged(self, routes: Routes) -> SourceMap {
-  claim every position: Position {
-    result.lookup(position) == routes.traced(self, tag_in(@segments.list, position))
-  }
-
-  claim result.gathers(position => routes.brought(self, tag_in(@segments.list, position)))
-
-  var draft = Draft(), transfers = Transfers()
-  for at, segment in @segments.list {
-    invariant if @segments.list[..at].last()?.tag is none { draft.segments.is_closed() }
-    invariant transfers.are_between(self, routes, draft)
-    invariant every position: Position {
-      draft.segments.lookup(position) == routes.traced(self, tag_in(@segments.list[..at], position))
-    }
-
-    invariant every name: Text, bound: Details {
-      bound.includes(draft.catalog.details_of(name)) == every done in @segments.list[..at] {
-        if routes.traced(self, done.tag) is some(found) and found.source == name {
-          bound.includes(routes.brought(self, done.tag))
-        }
-      }
-    }
-
-    tag = transfers.follow(self, routes, segment.tag, edit draft)
-    draft.segments.mark_tag(segment.start, tag)
-  }
-
-  prove every at, segment in @segments.list {
-    tag_in(@segments.list, segment.start) == segment.tag
-  } by {
-    tag_is_last_started(@segments.list, segment.start, at + 1)
-  }
-
-  SourceMap.of(draft)
+  Routes { own: Carrier(self), stages: by_index }.retagged()
 }
 
 // Takes one stage's answer, and looks it up in the stage before.

@@ -1,67 +1,94 @@
-// Where chaining or renaming takes each of a map's tags.
+// Makes a map with the same segments as another, and other origins. That's the work behind both
+// chaining and renaming.
 
+import ./carrying { Carrier }
 import ./details { Details }
 import ./drafts { Draft }
 import ./maps { SourceMap }
-import ./positions { Origin }
-import ./segments { Tag }
-import ./transfer { Transfer }
+import ./positions { Origin, Position }
+import ./segments { Tag, tag_in, tag_is_last_started }
 
-// What becomes of a map's sources, by their indexes. Each is chained through its stage, or else
-// gets its new name, or else stays as it is.
-pub data Routes { stages: Map<Size, read SourceMap> = Map(), new_names: List<Text> = [] }
+// Says which carrier takes each of a map's tags. If `stages` has its source's index, the tag is
+// looked up in that earlier stage, and what's found there is carried. `own` carries the rest.
+pub data Routes { own: Carrier, stages: Map<Size, Carrier> = Map() }
 
-// One for a map's own tags, and one for each stage's.
-pub type Transfers { own: Transfer = Transfer(), by_stage: Map<Size, Transfer> = Map() }
+// Returns a map in which each origin is replaced by the one that its route leads to.
+pub fn Routes.retagged(take self) -> SourceMap {
+  proved require @agree_with(Draft())
 
-pub fn Transfers.new() -> Transfers { Transfers {} }
-
-// Carries the tag that this one of the map's leads to, if it leads to any.
-pub fn Transfers.follow(
-  edit self,
-  map: SourceMap,
-  routes: Routes,
-  tag: Tag?,
-  edit draft: Draft,
-) -> Tag? {
-  proved require map.segments.lists(tag) and @are_between(map, routes, draft)
-  claim @are_between(map, routes, draft) and draft.segments.only_adds_texts_to(old draft.segments)
-  claim draft.segments.lists(result) and draft.segments.resolve(result) == routes.traced(map, tag)
-  claim if routes.traced(map, tag) is some(found) {
-    draft.catalog.is_with(old draft.catalog, found.source, routes.brought(map, tag))
-  } else {
-    identical(draft.catalog, old draft.catalog)
+  spec start = old self
+  claim every position: Position {
+    result.lookup(position) == start.traced(start.own.tag_at(position))
   }
 
+  claim result.gathers(position => start.brought(start.own.tag_at(position)))
+
+  list = @own.from.segments.list
+  var draft = Draft()
+  for at, segment in list {
+    invariant if list[..at].last()?.tag is none { draft.segments.is_closed() }
+    invariant @agree_with(draft) and @lead_as(start)
+    invariant every position: Position {
+      draft.segments.lookup(position) == start.traced(tag_in(list[..at], position))
+    }
+
+    invariant every name: Text, bound: Details {
+      bound.includes(draft.catalog.details_of(name)) == every done in list[..at] {
+        if start.traced(done.tag) is some(found) and found.source == name {
+          bound.includes(start.brought(done.tag))
+        }
+      }
+    }
+
+    tag = @follow(segment.tag, edit draft)
+    draft.segments.mark_tag(segment.start, tag)
+  }
+
+  prove every at, segment in list { tag_in(list, segment.start) == segment.tag } by {
+    tag_is_last_started(list, segment.start, at + 1)
+  }
+
+  SourceMap.of(draft)
+}
+
+// Carries the tag that this one of the map's leads to, if it leads to any.
+fn Routes.follow(edit self, tag: Tag?, edit draft: Draft) -> Tag? {
+  proved require @own.from.segments.lists(tag) and @agree_with(draft)
+  claim @agree_with(draft) and @lead_as(old self)
+  claim draft.has_received(old draft, result, (old self).traced(tag), (old self).brought(tag))
+
   known = try tag
-  if routes.stages.get(known.source) is some(earlier) {
-    found = try earlier.segments.tag_at(known.position())
-    edit transfer = @by_stage.get_or_insert(known.source, Transfer())
-    transfer.carry(earlier, [], found, edit draft)
+  if edit @stages.get(known.source) is some(earlier) {
+    earlier.carry_at(known.position(), edit draft)
   } else {
-    @own.carry(map, routes.new_names, known, edit draft)
+    @own.carry(known, edit draft)
   }
 }
 
-// What these mean, for the claims.
+// What routes mean, for the claims.
 
 // The origin that one of the map's tags leads to.
-pub spec fn Routes.traced(self, map: SourceMap, tag: Tag?) -> Origin? {
-  (known, origin) = (try tag, try map.segments.resolve(tag))
-  if @stages.get(known.source) is some(earlier) { return earlier.lookup(origin.position()) }
-  Origin { ..origin, source: @new_names.get(known.source) else origin.source }
+pub spec fn Routes.traced(self, tag: Tag?) -> Origin? {
+  known = try tag
+  earlier = @stages.get(known.source) else return @own.arriving(tag)
+  earlier.arriving(earlier.tag_at(known.position()))
 }
 
 // The details that come with that origin.
-pub spec fn Routes.brought(self, map: SourceMap, tag: Tag?) -> Details {
+pub spec fn Routes.brought(self, tag: Tag?) -> Details {
   known = tag else return Details {}
-  origin = map.segments.resolve(tag) else return Details {}
-  if @stages.get(known.source) is some(earlier) { return earlier.details_at(origin.position()) }
-  map.details_of(origin.source)
+  earlier = @stages.get(known.source) else return @own.brought(tag)
+  earlier.brought(earlier.tag_at(known.position()))
 }
 
-pub spec fn Transfers.are_between(self, map: SourceMap, routes: Routes, draft: Draft) -> Bool {
-  @own.is_between(map, routes.new_names, draft) and every id, transfer in @by_stage {
-    routes.stages.get(id) is some(earlier) and transfer.is_between(earlier, [], draft)
+pub spec fn Routes.agree_with(self, draft: Draft) -> Bool {
+  @own.agrees_with(draft) and every _, earlier in @stages { earlier.agrees_with(draft) }
+}
+
+// Whether the two only differ in what their carriers remember.
+spec fn Routes.lead_as(self, other: Routes) -> Bool {
+  @own.carries_as(other.own) and every id: Size {
+    @stages.has(id) == other.stages.has(id)
+      and if @stages.has(id) { @stages[id].carries_as(other.stages[id]) }
   }
 }

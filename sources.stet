@@ -82,7 +82,7 @@ pub fn SourceMap.without_texts(take self) -> SourceMap {
 // Returns a map whose sources have the names that `rule` gives, which is called once for each.
 // Texts and marks go with their sources, and those that get the same name meet.
 pub fn SourceMap.with_sources_renamed(self, rule: fn(Str) -> Text) -> SourceMap {
-  @retagged(Routes { new_names: @segments.sources.map(source => rule(source)) })
+  Routes { own: Carrier.renaming(self, rule) }.retagged()
 }
 
 internal fn SourceMap.details_of(self, source: Str) -> Details {
