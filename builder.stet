@@ -346,7 +346,7 @@ fn Builder.add_run(edit self, run: Str, tag: Tag?) {
 
   spec origin = (old @draft.segments).resolve(tag)
   claim @cells() == placed((old self).cells(), @indentation, stamped(run, origin))
-  claim @indentation == old @indentation and @draft.segments.has_texts_of(old @draft.segments)
+  claim @indentation == old @indentation and @draft.segments.has_labels_of(old @draft.segments)
 
   proof placing_a_run(@cells(), @indentation, stamped(run, origin))
   if @is_at_line_start() and not @indentation.is_empty() and run[0] != '\n' and run[0] != '\r' {
@@ -363,7 +363,7 @@ fn Builder.write(edit self, run: Str, tag: Tag?) {
 
   spec origin = (old @draft.segments).resolve(tag)
   claim @cells() == (old self).cells() + stamped(run, origin)
-  claim @indentation == old @indentation and @draft.segments.has_texts_of(old @draft.segments)
+  claim @indentation == old @indentation and @draft.segments.has_labels_of(old @draft.segments)
 
   spec start = @text.size
   @draft.segments.mark_tag(@end, tag)

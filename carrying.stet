@@ -12,7 +12,7 @@ import ./maps { SourceMap }
 import ./positions { Origin, Position }
 import ./segments { Tag, tag_in }
 
-// In bytes. Looking up a text this short again costs less than remembering where it went.
+// In bytes. Looking up a label this short again costs less than remembering where it went.
 const max_short_size = 256
 
 // Serves one map and one draft. It remembers what it has carried, so that a long source or name is
@@ -70,9 +70,9 @@ pub fn Carrier.carry_at(edit self, position: Position, edit draft: Draft) -> Tag
   @carry(try @from.segments.tag_at(position), edit draft)
 }
 
-// Returns the text's new index, which `add` gives. For a long text, that's only called once.
-fn recalled(edit known: Map<Size, Size>, index: Size, text: Str, add: fn() -> Size) -> Size {
-  if text.size <= max_short_size { add() } else { known.get_or_insert_by(index, add) }
+// Returns the label's new index, which `add` gives. For a long label, that's only called once.
+fn recalled(edit known: Map<Size, Size>, index: Size, label: Str, add: fn() -> Size) -> Size {
+  if label.size <= max_short_size { add() } else { known.get_or_insert_by(index, add) }
 }
 
 // What a carrier means, for the claims.

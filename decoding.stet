@@ -83,8 +83,9 @@ pub spec fn Document.lists(self, extras: Extras, name: Str, details: Details) ->
   }
 }
 
-// The most text that decoding may keep. A root and its slash add up to 1,025 bytes to each source.
-pub spec fn text_allowed(sources: [Text?], names: [Text]) -> Int {
+// The most that a decoded map's labels may take. A root and its slash add up to 1,025 bytes to each
+// source.
+pub spec fn label_bytes_allowed(sources: [Text?], names: [Text]) -> Int {
   sources.sum(source => 1025 + (source?.size else 0)) + names.sum(name => name.size)
 }
 
@@ -94,7 +95,7 @@ pub fn from_json(encoded: Str) -> Draft fails DecodeError {
   claim if succeeds and json.decode<Document>(encoded) returns document {
     every position: Position {
       document.fields().gives(position, result.segments.lookup(position))
-    } and result.segments.text_size() <= text_allowed(document.sources, document.names)
+    } and result.segments.label_bytes() <= label_bytes_allowed(document.sources, document.names)
   }
 
   claim if succeeds and json.decode<Document>(encoded) returns document {
@@ -137,7 +138,7 @@ fn from_document(document: Document) -> Segments {
   claim if succeeds { result.is_closed() }
   claim succeeds == document.is_valid()
   claim if succeeds {
-    result.text_size() <= text_allowed(document.sources, document.names)
+    result.label_bytes() <= label_bytes_allowed(document.sources, document.names)
   }
 
   claim if succeeds {
@@ -152,13 +153,13 @@ fn from_document(document: Document) -> Segments {
 
   var segments = Segments(), sources = List<Size>(), names = List<Size>()
   for at, source in document.sources {
-    invariant segments.text_size() <= text_allowed(document.sources[..at], [])
+    invariant segments.label_bytes() <= label_bytes_allowed(document.sources[..at], [])
 
     sources.push(segments.add_source(under(root, source)))
   }
 
   for at, name in document.names {
-    invariant segments.text_size() <= text_allowed(document.sources, document.names[..at])
+    invariant segments.label_bytes() <= label_bytes_allowed(document.sources, document.names[..at])
 
     names.push(segments.add_name(name))
   }
@@ -170,7 +171,7 @@ fn from_document(document: Document) -> Segments {
   list.sort_with((a, b) => a.start.is_before(b.start))
   for at, segment in list {
     invariant at > 0 or segments.is_closed()
-    invariant segments.text_size() <= text_allowed(document.sources, document.names)
+    invariant segments.label_bytes() <= label_bytes_allowed(document.sources, document.names)
     invariant translates(document.fields(), sources, names, segments)
     invariant every position: Position {
       document.fields().names_origin(covering(list[..at], position)?.tag, segments.lookup(position))

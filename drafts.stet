@@ -19,7 +19,7 @@ pub spec fn Draft.has_received(
   origin: Origin?,
   details: Details,
 ) -> Bool {
-  @segments.only_adds_texts_to(before.segments)
+  @segments.only_adds_labels_to(before.segments)
     and @segments.lists(tag)
     and @segments.resolve(tag) == origin
     and if origin is some(known) {

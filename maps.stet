@@ -57,7 +57,7 @@ internal fn SourceMap.of(take draft: Draft) -> SourceMap {
     result.lookup(position) == (old draft).segments.lookup(position)
   }
 
-  claim result.segments.text_size() <= (old draft).segments.text_size()
+  claim result.segments.label_bytes() <= (old draft).segments.label_bytes()
   claim result.keeps_from((old draft).catalog)
 
   var segments = take draft.segments
@@ -256,9 +256,9 @@ pub fn SourceMap.decode(encoded: Str) -> SourceMap fails decoding.DecodeError {
     }
   }
 
-  // A small map can't make it keep a lot of text.
+  // A small map can't make it keep a lot of bytes in labels.
   claim if succeeds and json.decode<decoding.Document>(encoded) returns document {
-    result.segments.text_size() <= decoding.text_allowed(document.sources, document.names)
+    result.segments.label_bytes() <= decoding.label_bytes_allowed(document.sources, document.names)
   }
 
   SourceMap.of(decoding.from_json(encoded))

@@ -1,4 +1,7 @@
 // The table behind a map. It's written once, from the start of the output to its end.
+//
+// A label is the name of a source or of a fragment. The table keeps each one once, in `sources` or
+// `names`. It never holds a source's text, which is in details.stet.
 
 part unused
 
@@ -28,7 +31,7 @@ pub type Segments {
   claim every segment in @list { is_listed(segment.tag, @sources.size, @names.size) }
 
 pub fn Segments.new() -> Segments {
-  claim result.list.is_empty() and result.text_size() == 0
+  claim result.list.is_empty() and result.label_bytes() == 0
 
   Segments {}
 }
@@ -102,7 +105,7 @@ fn Segments.origin_of(self, tag: Tag) -> Origin {
 pub fn Segments.mark_tag(edit self, start: Position, tag: Tag?) {
   require @ends_by(start), @lists(tag)
   claim @ends_by(start) and @is_closed() == (tag is none)
-  claim @has_texts_of(old self)
+  claim @has_labels_of(old self)
   claim every position: Position {
     tag_in(@list, position)
       == if position.is_before(start) {
@@ -137,21 +140,21 @@ pub fn Segments.tag_for(edit self, origin: Origin) -> Tag {
   claim every position: Position { @lookup(position) == (old self).lookup(position) }
 
   source = @add_source(origin.source)
-  name: Size? = if origin.name is some(text) { @add_name(text) } else { none }
+  name: Size? = if origin.name is some(label) { @add_name(label) } else { none }
   Tag { source, line: origin.line, column: origin.column, name }
 }
 
-// These return the text's index, and only add it if it's new.
+// These return the label's index, and only add it if it's new.
 pub fn Segments.add_source(edit self, source: Str) -> Size { intern(edit @sources, source) }
 pub fn Segments.add_name(edit self, name: Str) -> Size { intern(edit @names, name) }
 
-fn intern(edit texts: Set<Text>, text: Str) -> Size {
-  claim result < texts.size and texts.key_at(result) == text
-  claim starts_with(texts, old texts) and size_of(texts) <= size_of(old texts) + text.size
+fn intern(edit labels: Set<Text>, label: Str) -> Size {
+  claim result < labels.size and labels.key_at(result) == label
+  claim starts_with(labels, old labels) and size_of(labels) <= size_of(old labels) + label.size
 
-  if texts.position(text) is some(index) { return index }
-  texts.add(text)
-  texts.size - 1
+  if labels.position(label) is some(index) { return index }
+  labels.add(label)
+  labels.size - 1
 }
 
 // An untagged segment is kept after a tagged one even if it starts a line, since some readers of an
@@ -223,23 +226,23 @@ pub spec fn has_no_gaps(list: [Segment]) -> Bool {
   }
 }
 
-pub spec fn Segments.has_texts_of(self, other: Segments) -> Bool {
+pub spec fn Segments.has_labels_of(self, other: Segments) -> Bool {
   identical(@sources, other.sources) and identical(@names, other.names)
 }
 
 // Whether it only differs from the other table in having more sources or names.
-pub spec fn Segments.only_adds_texts_to(self, other: Segments) -> Bool {
+pub spec fn Segments.only_adds_labels_to(self, other: Segments) -> Bool {
   @list == other.list and starts_with(@sources, other.sources) and starts_with(@names, other.names)
 }
 
-spec fn starts_with(texts: Set<Text>, first: Set<Text>) -> Bool {
-  texts.size >= first.size
-    and every index in 0..first.size { texts.key_at(index) == first.key_at(index) }
+spec fn starts_with(labels: Set<Text>, first: Set<Text>) -> Bool {
+  labels.size >= first.size
+    and every index in 0..first.size { labels.key_at(index) == first.key_at(index) }
 }
 
-// How many bytes of sources and names it holds.
-pub spec fn Segments.text_size(self) -> Int { size_of(@sources) + size_of(@names) }
-spec fn size_of(texts: Set<Text>) -> Int { texts.keys().sum(text => text.size) }
+// How many bytes its labels have in all.
+pub spec fn Segments.label_bytes(self) -> Int { size_of(@sources) + size_of(@names) }
+spec fn size_of(labels: Set<Text>) -> Int { labels.keys().sum(label => label.size) }
 
 // Whether the last tag has been ended.
 pub spec fn Segments.is_closed(self) -> Bool { @list.last()?.tag is none }

@@ -6,7 +6,7 @@ part of segments
 // Drops the sources and names that no segment has, and keeps the others in their order.
 pub fn Segments.drop_unused(edit self) {
   claim @lists_just_what_it_uses() and @is_closed() == (old self).is_closed()
-  claim @text_size() <= (old self).text_size()
+  claim @label_bytes() <= (old self).label_bytes()
   claim every position: Position { @lookup(position) == (old self).lookup(position) }
 
   if @uses_all_in_order() { return }
@@ -44,7 +44,7 @@ pub fn Segments.drop_unused(edit self) {
   proof segments_are_mapped_to(self)
 }
 
-// Most tables list their texts in the order of their first use, and that's quicker to check.
+// Most tables list their labels in the order of their first use, and that's quicker to check.
 fn Segments.uses_all_in_order(self) -> Bool {
   claim if result { @lists_just_what_it_uses() }
 
@@ -60,34 +60,34 @@ fn Segments.uses_all_in_order(self) -> Bool {
   source_count == @sources.size and name_count == @names.size
 }
 
-// Returns each kept text's new index, at its old one. The other entries are never read.
-fn keep(edit texts: Set<Text>, is_kept: [Bool]) -> List<Size> {
-  proved require is_kept.size == texts.size
-  claim result.size == is_kept.size and size_of(texts) <= size_of(old texts)
+// Returns each kept label's new index, at its old one. The other entries are never read.
+fn keep(edit labels: Set<Text>, is_kept: [Bool]) -> List<Size> {
+  proved require is_kept.size == labels.size
+  claim result.size == is_kept.size and size_of(labels) <= size_of(old labels)
   claim every at in 0..is_kept.size {
     if is_kept[at] {
-      result[at] < texts.size and texts.key_at(result[at]) == (old texts).key_at(at)
+      result[at] < labels.size and labels.key_at(result[at]) == (old labels).key_at(at)
     }
   }
 
-  claim every text in texts { (old texts).position(text) is some(at) and is_kept[at] }
+  claim every label in labels { (old labels).position(label) is some(at) and is_kept[at] }
 
-  if not is_kept.has(false) { return List.filled_by(texts.size, at => at) }
+  if not is_kept.has(false) { return List.filled_by(labels.size, at => at) }
   var kept = Set<Text>(), indexes = List<Size>()
-  for at in 0..texts.size {
-    invariant indexes.size == at and size_of(kept) <= texts.keys()[..at].sum(text => text.size)
+  for at in 0..labels.size {
+    invariant indexes.size == at and size_of(kept) <= labels.keys()[..at].sum(label => label.size)
     invariant every done in 0..at {
       if is_kept[done] {
-        indexes[done] < kept.size and kept.key_at(indexes[done]) == texts.key_at(done)
+        indexes[done] < kept.size and kept.key_at(indexes[done]) == labels.key_at(done)
       }
     }
 
-    invariant every text in kept { texts.position(text) is some(done) and is_kept[done] }
+    invariant every label in kept { labels.position(label) is some(done) and is_kept[done] }
 
-    indexes.push(if is_kept[at] { intern(edit kept, texts.key_at(at)) } else { 0 })
+    indexes.push(if is_kept[at] { intern(edit kept, labels.key_at(at)) } else { 0 })
   }
 
-  texts = kept
+  labels = kept
   indexes
 }
 
