@@ -69,7 +69,7 @@ pub fn Builder.add(edit self, fragment: Str, origin: Origin? = none) {
     invariant 0 <= done <= cells.size and @cells() == placed(page, @indentation, cells[..done])
 
     line = first_line(fragment[done..])
-    @add_run(line, tag)
+    @write_indented(line, tag)
     prove stamped(line, origin) == cells[done..done + line.size]
     proof placing_in_parts(page, @indentation, cells, done, done + line.size)
     done += line.size
@@ -103,10 +103,15 @@ pub fn Builder.add_copied(edit self, text: Str, start: Origin) {
 
     character = first_columns(text[done..], 1)
     if done == 0 {
-      @add_run(character, first)
+      @write_indented(character, first)
     } else {
       column = if position.line == 0 { start.column + position.column } else { position.column }
-      @add_run(character, Tag { ..first, line: start.line + position.line, column, name: none })
+      @write_indented(character, Tag {
+        ..first,
+        line: start.line + position.line,
+        column,
+        name: none,
+      })
     }
 
     prove stamped(character, place_after(start, text.bytes[..done]))
@@ -148,9 +153,9 @@ pub fn Builder.add_copied_lines(edit self, text: Str, start: Origin) {
 
     line = first_line(text[done..])
     if index == 0 {
-      @add_run(line, first)
+      @write_indented(line, first)
     } else {
-      @add_run(line, Tag { ..first, line: start.line + index, column: 0, name: none })
+      @write_indented(line, Tag { ..first, line: start.line + index, column: 0, name: none })
     }
 
     proof copying_a_run(text, start, done, done + line.size)
@@ -225,7 +230,7 @@ fn Builder.append_lines(
     spec before = @cells()
     tag = carrier.carry_at(position, edit @draft)
     prove @cells() == before
-    @add_run(run, tag)
+    @write_indented(run, tag)
     proof placing_in_parts(page, @indentation, cells, done - start, done - start + run.size)
     proof end_after_run(output.text, done, done + run.size)
     position = position.after(run)
@@ -298,7 +303,7 @@ pub fn Builder.finish(take self) -> Output {
   }
 
   // Text that someone appends later, such as a link to the map, mustn't inherit the last origin.
-  @draft.segments.mark_tag(@end, none)
+  @draft.segments.tag_rest_of_line(@end, none)
   prove every at in 0..@text.size { @cells()[at] == (old self).cells()[at] } by {
     if columns_for(@text[at]) > 0 { characters_advance(@text, at) }
   }
@@ -340,9 +345,10 @@ fn Builder.tag_for(edit self, origin: Origin) -> Tag {
   @draft.segments.tag_for(origin)
 }
 
-// Indentation waits for a line's first byte, so that an empty line gets no trailing spaces.
-fn Builder.add_run(edit self, run: Str, tag: Tag?) {
-  proved require not run.is_empty() and is_run(run) and @draft.segments.lists(tag)
+// Writes the run, after the indentation if it starts a line. Indentation waits for a line's first
+// byte, so that an empty line gets no trailing spaces.
+fn Builder.write_indented(edit self, run: Str, tag: Tag?) {
+  proved require not run.is_empty() and is_run(run) and @draft.segments.can_resolve(tag)
 
   spec origin = (old @draft.segments).resolve(tag)
   claim @cells() == placed((old self).cells(), @indentation, stamped(run, origin))
@@ -350,29 +356,30 @@ fn Builder.add_run(edit self, run: Str, tag: Tag?) {
 
   proof placing_a_run(@cells(), @indentation, stamped(run, origin))
   if @is_at_line_start() and not @indentation.is_empty() and run[0] != '\n' and run[0] != '\r' {
-    @write(@indentation, none)
+    @write_verbatim(@indentation, none)
   }
 
-  @write(run, tag)
+  @write_verbatim(run, tag)
 }
 
 fn Builder.is_at_line_start(self) -> Bool { @text.is_empty() or @text.bytes.last() == '\n' }
 
-fn Builder.write(edit self, run: Str, tag: Tag?) {
-  proved require not run.is_empty() and is_run(run) and @draft.segments.lists(tag)
+// Writes the run where the text ends, with no indentation.
+fn Builder.write_verbatim(edit self, run: Str, tag: Tag?) {
+  proved require not run.is_empty() and is_run(run) and @draft.segments.can_resolve(tag)
 
   spec origin = (old @draft.segments).resolve(tag)
   claim @cells() == (old self).cells() + stamped(run, origin)
   claim @indentation == old @indentation and @draft.segments.has_labels_of(old @draft.segments)
 
   spec start = @text.size
-  @draft.segments.mark_tag(@end, tag)
+  @draft.segments.tag_rest_of_line(@end, tag)
   @text.add(run)
   @end = @end.after(run)
 
   proof end_after_run(@text, start, @text.size)
 
-  // The earlier characters all start before the mark, and the new ones are on its line.
+  // The earlier characters all start before the old end, and the new ones are on its line.
   prove every at in 0..start {
     cells_of(@text, @draft.segments)[at] == (old self).cells()[at]
   } by {

@@ -34,7 +34,7 @@ pub fn Carrier.renaming(from: SourceMap, rule: fn(Str) -> Text) -> Carrier {
 
 // Returns the tag that means the same in the draft, and gives the draft its source's details.
 pub fn Carrier.carry(edit self, tag: Tag, edit draft: Draft) -> Tag {
-  proved require @from.segments.lists(tag) and @agrees_with(draft)
+  proved require @from.segments.can_resolve(tag) and @agrees_with(draft)
   claim @agrees_with(draft)
   claim draft.has_received(old draft, result, @arriving(tag), @brought(tag))
 

@@ -8,7 +8,7 @@ must only panic explicitly
 import json { Json }
 import ./details { Catalog, Details }
 import ./drafts { Draft }
-import ./extras { Extras, read_extras }
+import ./decoding_details { ListedDetails, read_details }
 import ./positions { Position }
 import ./segments { Segment, Segments, Tag, tag_in }
 import ./standard {
@@ -75,10 +75,15 @@ pub spec fn Document.is_valid(self) -> Bool {
 }
 
 // Whether `details` is the least that includes those of each source that has this name.
-pub spec fn Document.lists(self, extras: Extras, name: Str, details: Details) -> Bool {
+pub spec fn Document.gives_details(
+  self,
+  listed: ListedDetails,
+  name: Str,
+  details: Details,
+) -> Bool {
   every bound: Details {
     bound.includes(details) == every at, source in @sources {
-      if rooted(@fields().root, source) == name.bytes { bound.includes(extras.details_at(at)) }
+      if rooted(@fields().root, source) == name.bytes { bound.includes(listed.details_at(at)) }
     }
   }
 }
@@ -100,7 +105,7 @@ pub fn from_json(encoded: Str) -> Draft fails DecodeError {
 
   claim if succeeds and json.decode<Document>(encoded) returns document {
     every name: Text {
-      document.lists(read_extras(encoded), name, result.catalog.details_of(name))
+      document.gives_details(read_details(encoded), name, result.catalog.details_of(name))
     }
   }
 
@@ -109,12 +114,14 @@ pub fn from_json(encoded: Str) -> Draft fails DecodeError {
   }
 
   segments = from_document(document)
-  Draft { segments, catalog: catalog_of(document, read_extras(encoded)) }
+  Draft { segments, catalog: catalog_of(document, read_details(encoded)) }
 }
 
-fn catalog_of(document: Document, extras: Extras) -> Catalog {
+fn catalog_of(document: Document, listed: ListedDetails) -> Catalog {
   proved require document.fields().root.size <= 1024
-  claim every name: Text { document.lists(extras, name, result.details_of(name)) }
+  claim every name: Text {
+    document.gives_details(listed, name, result.details_of(name))
+  }
 
   root = document.source_root else ""
   var catalog = Catalog()
@@ -122,12 +129,12 @@ fn catalog_of(document: Document, extras: Extras) -> Catalog {
     invariant every name: Text, bound: Details {
       bound.includes(catalog.details_of(name)) == every done in 0..at {
         if rooted(root, document.sources[done]) == name.bytes {
-          bound.includes(extras.details_at(done))
+          bound.includes(listed.details_at(done))
         }
       }
     }
 
-    details = extras.details_at(at)
+    details = listed.details_at(at)
     if not details.is_blank() { catalog.add(under(root, source), details) }
   }
 
@@ -177,12 +184,12 @@ fn from_document(document: Document) -> Segments {
       document.fields().names_origin(covering(list[..at], position)?.tag, segments.lookup(position))
     }
 
-    segments.mark_tag(segment.start, segment.tag.map(tag => tag.renumbered(sources, names)))
+    segments.tag_rest_of_line(segment.start, segment.tag.map(tag => tag.renumbered(sources, names)))
   }
 
   // The last tag is ended too, as it is in a built map.
   if list.last() is some(last) {
-    segments.mark_tag(Position { line: last.start.line + 1, column: 0 }, none)
+    segments.tag_rest_of_line(Position { line: last.start.line + 1, column: 0 }, none)
   }
 
   prove every position: Position { covering(list, position) == covering(written, position) } by {

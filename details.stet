@@ -1,4 +1,5 @@
-// What's known about a source apart from its name, and what happens when two sources meet.
+// A source's details are its text, and its mark, which says that a debugger should ignore it. This
+// file has those, and what happens to them when two sources meet under one name.
 
 import ./lines { Lines }
 

@@ -20,7 +20,7 @@ pub spec fn Draft.has_received(
   details: Details,
 ) -> Bool {
   @segments.only_adds_labels_to(before.segments)
-    and @segments.lists(tag)
+    and @segments.can_resolve(tag)
     and @segments.resolve(tag) == origin
     and if origin is some(known) {
       @catalog.is_with(before.catalog, known.source, details)

@@ -38,7 +38,7 @@ pub spec fn Document.fields(self) -> Fields {
 
 // Whether a reader finds just these texts and marks, for the source at each index. A field that
 // would say nothing is left out.
-pub spec fn Document.carries(self, details_at: pure fn(Int) -> Details) -> Bool {
+pub spec fn Document.holds_details(self, details_at: pure fn(Int) -> Details) -> Bool {
   (texts, ignored) = (@sources_content else [], @ignore_list else [])
   (every at in 0..@sources.size {
     (texts.get(at) else none) == details_at(at).text()
@@ -61,7 +61,7 @@ pub fn to_json(segments: Segments, details: Map<Size, Details>, file: Str?) -> T
       and document.file == file
       and document.sources == segments.sources.keys()
       and document.names == segments.names.keys()
-      and document.carries(at => details.get(at) else Details {})
+      and document.holds_details(at => details.get(at) else Details {})
       and every position: Position { document.fields().gives(position, segments.lookup(position)) }
       and every position: Position { document.fields().suits_searching_back(position) }
   }

@@ -8,7 +8,7 @@ import ./decoding
 import ./details { Catalog, Details }
 import ./drafts { Draft }
 import ./encoding
-import ./extras { read_extras }
+import ./decoding_details { read_details }
 import ./lines { line_in }
 import ./positions { Origin, Position, Span }
 import ./routes { Routes }
@@ -63,7 +63,7 @@ internal fn SourceMap.of(take draft: Draft) -> SourceMap {
   var segments = take draft.segments
   catalog = draft.catalog
   segments.drop_unused()
-  var map = SourceMap.without_details(segments)
+  var map = SourceMap.from_segments(segments)
   for source, details in catalog.by_name {
     invariant every name: Text {
       map.details_of(name)
@@ -80,7 +80,8 @@ internal fn SourceMap.of(take draft: Draft) -> SourceMap {
   map
 }
 
-fn SourceMap.without_details(take segments: Segments) -> SourceMap {
+// Indexes the segments by their origins. No source has any details yet.
+fn SourceMap.from_segments(take segments: Segments) -> SourceMap {
   proved require segments.is_closed() and segments.lists_just_what_it_uses()
   claim identical(result.segments, old segments) and result.details.is_empty()
 
@@ -231,7 +232,7 @@ pub fn SourceMap.encode(self, file: Str? = none) -> Text {
       and document.file == file
       and (every source: Text { document.sources.has(source) == @maps_to(source) })
       and (every name in document.names { @segments.uses_name(name) })
-      and document.carries(at => @details_of(document.sources.get(at) else ""))
+      and document.holds_details(at => @details_of(document.sources.get(at) else ""))
       and every position: Position { document.fields().gives(position, @lookup(position)) }
       and every position: Position { document.fields().suits_searching_back(position) }
   }
@@ -252,7 +253,7 @@ pub fn SourceMap.decode(encoded: Str) -> SourceMap fails decoding.DecodeError {
   claim if succeeds and json.decode<decoding.Document>(encoded) returns document {
     every name: Text {
       not result.maps_to(name)
-        or document.lists(read_extras(encoded), name, result.details_of(name))
+        or document.gives_details(read_details(encoded), name, result.details_of(name))
     }
   }
 

@@ -41,7 +41,7 @@ pub fn Routes.retagged(take self) -> SourceMap {
     }
 
     tag = @follow(segment.tag, edit draft)
-    draft.segments.mark_tag(segment.start, tag)
+    draft.segments.tag_rest_of_line(segment.start, tag)
   }
 
   prove every at, segment in list { tag_in(list, segment.start) == segment.tag } by {
@@ -53,7 +53,7 @@ pub fn Routes.retagged(take self) -> SourceMap {
 
 // Carries the tag that this one of the map's leads to, if it leads to any.
 fn Routes.follow(edit self, tag: Tag?, edit draft: Draft) -> Tag? {
-  proved require @own.from.segments.lists(tag) and @agree_with(draft)
+  proved require @own.from.segments.can_resolve(tag) and @agree_with(draft)
   claim @agree_with(draft) and @lead_as(old self)
   claim draft.has_received(old draft, result, (old self).traced(tag), (old self).brought(tag))
 

@@ -94,7 +94,7 @@ fn Segments.started_by(self, position: Position) -> Size {
 }
 
 fn Segments.origin_of(self, tag: Tag) -> Origin {
-  require @lists(tag)
+  require @can_resolve(tag)
   claim some(result) == @resolve(tag)
 
   name: Text? = if tag.name is some(index) { @names.key_at(index) } else { none }
@@ -102,8 +102,8 @@ fn Segments.origin_of(self, tag: Tag) -> Origin {
 }
 
 // Gives this tag to the rest of the line, from `start` on.
-pub fn Segments.mark_tag(edit self, start: Position, tag: Tag?) {
-  require @ends_by(start), @lists(tag)
+pub fn Segments.tag_rest_of_line(edit self, start: Position, tag: Tag?) {
+  require @ends_by(start), @can_resolve(tag)
   claim @ends_by(start) and @is_closed() == (tag is none)
   claim @has_labels_of(old self)
   claim every position: Position {
@@ -165,7 +165,7 @@ fn is_redundant(earlier: [Segment], segment: Segment) -> Bool {
 }
 
 // Whether the tag's indexes are in this table's lists.
-pub fn Segments.lists(self, tag: Tag?) -> Bool { is_listed(tag, @sources.size, @names.size) }
+pub fn Segments.can_resolve(self, tag: Tag?) -> Bool { is_listed(tag, @sources.size, @names.size) }
 
 fn is_listed(tag: Tag?, source_count: Size, name_count: Size) -> Bool {
   known = tag else return true

@@ -8,22 +8,22 @@ import format { Reader }
 import json { RawJson }
 import ./details { Content, Details }
 
-// Both go by a source's index in the JSON.
-pub data Extras { contents: List<Content>, ignored: Set<Int> }
+// The details as the JSON lists them. Both fields go by a source's index there.
+pub data ListedDetails { contents: List<Content>, ignored: Set<Int> }
 
-pub fn Extras.details_at(self, index: Int) -> Details {
+pub fn ListedDetails.details_at(self, index: Int) -> Details {
   Details { content: @contents.get(index) else :missing, is_ignored: @ignored.has(index) }
 }
 
 // `encoded` has to be a JSON object.
-pub fn read_extras(encoded: Str) -> Extras {
+pub fn read_details(encoded: Str) -> ListedDetails {
   lists = json.read<Lists>(encoded, (edit input) => read_lists(edit input)) catch _ {
     panic("a map's syntax is checked before its texts are read")
   }
 
   texts = lists.sources_content else []
   indexes = lists.ignore_list else lists.google_ignore_list else []
-  Extras { contents: texts.map(content_in), ignored: Set.of(indexes.filter_map(index_in)) }
+  ListedDetails { contents: texts.map(content_in), ignored: Set.of(indexes.filter_map(index_in)) }
 }
 
 // Each is none if its field is missing or isn't a list.
