@@ -1,21 +1,20 @@
 // Joins fragments into a text and its map.
 
-part links, proofs/links
+part outputs, links, proofs/links
 
 import codec
 import ./carrying { Carrier }
 import ./cells {
   Cell, any_comes_from, cell, cells_of, characters_advance, copied, copied_lines, copying_a_run,
-  end_after_run, end_of, end_on_same_line, is_run, margin, place_after, placed, placing_a_run,
+  end_after_run, end_of, end_on_same_line, margin, place_after, placed, placing_a_run,
   placing_in_parts, placing_keeps_tags, placing_plainly, separator, stamped, tagged,
 }
 import ./details { Details }
 import ./drafts { Draft }
 import ./maps { SourceMap }
 import ./positions { Origin, Position, columns_for, width }
+import ./runs { first_columns, first_line, is_run }
 import ./segments { Segments, Tag }
-
-pub data Output { text: Text, map: SourceMap }
 
 // What one level of indentation adds to a line, such as spaces, a tab or "// ".
 pub type Indent = Text where not it.has('\n')
@@ -36,17 +35,9 @@ pub type Builder {
     identical(@draft.catalog, old @draft.catalog)
   }
 
-// The claims describe a builder or an output as its bytes, each with the origin that a lookup
+// The claims describe a builder as its bytes, each with the origin that a lookup
 // gives.
 internal spec fn Builder.cells(self) -> [Cell] { cells_of(@text, @draft.segments) }
-internal spec fn Output.cells(self) -> [Cell] { cells_of(@text, @map.segments) }
-
-// An output only brings the details of a source that one of its characters comes from.
-internal spec fn Output.brings(self, source: Str) -> Details { @brought_by(@cells(), source) }
-
-internal spec fn Output.brought_by(self, cells: [Cell], source: Str) -> Details {
-  if any_comes_from(cells, source) { @map.details_of(source) } else { Details {} }
-}
 
 pub fn Builder.new() -> Builder {
   claim result.cells() == []
@@ -238,29 +229,6 @@ fn Builder.append_lines(
   }
 }
 
-// Returns the text from this offset to the end of its segment or its line.
-fn Output.run_at(self, offset: Size, position: Position) -> Str {
-  proved require offset < @text.size and position == end_of(@text.bytes[..offset])
-  claim not result.is_empty() and is_run(result) and offset + result.size <= @text.size
-  claim result.bytes == @text.bytes[offset..offset + result.size]
-  claim stamped(result, @map.lookup(position)) == @cells()[offset..offset + result.size]
-
-  end_column = @map.segments.next_column(position)
-  run = if end_column is some(end) {
-    first_columns(@text[offset..], end - position.column)
-  } else {
-    first_line(@text[offset..])
-  }
-
-  prove every at in 0..run.size {
-    cell(run[at], @map.lookup(position)) == @cells()[offset + at]
-  } by {
-    end_on_same_line(@text, offset, offset + at)
-  }
-
-  run
-}
-
 // Indents each line that `body` starts, apart from empty ones. Calls can be nested. If `body`
 // fails, what it has added stays, and the indentation ends.
 pub fn Builder.indented<E>(edit self, indent: Indent, body: fn(edit Builder) fails E) fails E {
@@ -309,33 +277,6 @@ pub fn Builder.finish(take self) -> Output {
   }
 
   Output { text: @text, map: SourceMap.of(@draft) }
-}
-
-// Returns this output with all of its lines indented, apart from empty ones.
-pub fn Output.indented(self, indent: Indent) -> Output {
-  claim result.cells() == placed([], indent, @cells())
-  claim tagged(result.cells()) == tagged(@cells())
-  claim every name: Text { result.map.details_of(name) == @brings(name) }
-
-  var out = Builder()
-  out.indented(indent, (edit body) => body.append(self))
-  proof placing_keeps_tags([], indent, @cells())
-  out.finish()
-}
-
-// Returns this output between two fragments, which both map to `origin`.
-pub fn Output.wrapped(self, opening: Str, closing: Str, origin: Origin? = none) -> Output {
-  claim result.cells() == stamped(opening, origin) + @cells() + stamped(closing, origin)
-  claim every name: Text { result.map.details_of(name) == @brings(name) }
-
-  var out = Builder()
-  proof placing_plainly([], stamped(opening, origin))
-  proof placing_plainly(stamped(opening, origin), @cells())
-  proof placing_plainly(stamped(opening, origin) + @cells(), stamped(closing, origin))
-  out.add(opening, origin)
-  out.append(self)
-  out.add(closing, origin)
-  out.finish()
 }
 
 // Only call this for text that isn't empty, so that sources are listed in the order of first use.
@@ -392,30 +333,4 @@ fn Builder.write_verbatim(edit self, run: Str, tag: Tag?) {
   } by {
     end_on_same_line(@text, start, at)
   }
-}
-
-// The line includes its line break, if it has one.
-fn first_line(text: Str) -> Str {
-  claim result.bytes.is_prefix_of(text) and is_run(result) and result.is_empty() == text.is_empty()
-  claim result.size == text.size or result.bytes.last() == '\n'
-
-  if text.find('\n') is some(at) { text[..at + 1] } else { text }
-}
-
-// Returns the characters of the first line that start in its first `count` columns.
-fn first_columns(text: Str, count: Int) -> Str {
-  require count > 0
-  claim result.bytes.is_prefix_of(text) and is_run(result) and result.is_empty() == text.is_empty()
-  claim every at in 0..result.size {
-    columns_for(result[at]) == 0 or result.bytes[..at].sum(byte => columns_for(byte)) < count
-  }
-
-  var column = 0
-  for at, byte in text.bytes {
-    if column >= count and text.is_boundary(at) { return text[..at] }
-    if byte == '\n' { return text[..at + 1] }
-    column += columns_for(byte)
-  }
-
-  text
 }

@@ -1,6 +1,7 @@
 // What a text and its map mean, for the builder's claims: a list of bytes, each with its origin.
 
 import ./positions { Origin, Position, columns_for, width }
+import ./runs { is_run }
 import ./segments { Segments }
 
 pub data Cell { byte: u8, origin: Origin? }
@@ -104,11 +105,6 @@ pub spec fn separator(text: [u8], next: [u8], line_width: Int) -> [u8] {
   shown = if line.last() == '\r' { line[..line.size - 1] } else { line }
   reach = end_of(text).column + 1 + shown.sum(byte => columns_for(byte))
   if reach <= line_width { [' '] } else { ['\n'] }
-}
-
-// Whether only the last byte may be a line break.
-pub spec fn is_run(text: [u8]) -> Bool {
-  every at in 0..text.size - 1 { text[at] != '\n' }
 }
 
 pub spec fn tagged(cells: [Cell]) -> [Cell] { cells.filter(each => each.origin is not none) }
