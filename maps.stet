@@ -1,6 +1,6 @@
-// A finished map, and its lookups.
+// A finished map, and how a draft becomes one. Its public methods are in the parts.
 
-part sources
+part lookups, sources, retagging, map_json
 
 import json
 import ./carrying { Carrier }
@@ -98,230 +98,6 @@ fn SourceMap.from_segments(take segments: Segments) -> SourceMap {
 
 fn Entry.is_before(self, source: Size, position: Position) -> Bool {
   @source < source or (@source == source and @position.is_before(position))
-}
-
-// Returns where the output at this position came from, or none if it's untagged.
-pub fn SourceMap.origin_at(self, position: Position) -> Origin? {
-  claim result == @lookup(position)
-
-  @segments.origin_at(position)
-}
-
-// What `origin_at` returns, for claims to use.
-pub spec fn SourceMap.lookup(self, position: Position) -> Origin? { @segments.lookup(position) }
-
-// Returns all the output that came from exactly this position in a source, in the output's order.
-pub fn SourceMap.spans_from(self, source: Str, position: Position) -> List<Span> {
-  claim every output: Position {
-    result.any(span => span.has(output))
-      == (@lookup(output) is some(origin)
-        and origin.source == source
-        and origin.line == position.line
-        and origin.column == position.column)
-  }
-
-  claim every j in 0..result.size {
-    every i in 0..j { result[i].start.is_before(result[j].start) }
-  }
-
-  @spans_between(source, position, position)
-}
-
-// Returns all the output that came from this line of a source, ordered by its column there.
-pub fn SourceMap.spans_from_line(self, source: Str, line: Size) -> List<Span> {
-  claim every output: Position {
-    result.any(span => span.has(output))
-      == (@lookup(output) is some(origin) and origin.source == source and origin.line == line)
-  }
-
-  claim @are_in_order(result)
-
-  @spans_between(source, Position { line, column: 0 }, Position { line, column: Size.largest() })
-}
-
-// Chains this map through an earlier stage, whose output this map calls `source`. Origins in other
-// sources stay as they are. The text and the mark of `source` are dropped, and the earlier stage's
-// sources bring their own.
-pub fn SourceMap.through(self, source: Str, earlier: SourceMap) -> SourceMap {
-  claim every position: Position {
-    result.lookup(position) == match @lookup(position) {
-      some(origin) if origin.source == source => {
-        earlier.lookup(Position { line: origin.line, column: origin.column })
-      }
-      other => other
-    }
-  }
-
-  claim result.gathers(position => {
-    if @lookup(position) is some(origin) and origin.source == source {
-      earlier.details_at(origin.position())
-    } else {
-      @details_at(position)
-    }
-  })
-
-  // A line that the earlier stage would show is never swapped for another, and only a clash hides
-  // it.
-  claim every position: Position {
-    if @lookup(position) is some(origin)
-        and origin.source == source
-        and earlier.original_line(origin.position()) is some(line) {
-      result.original_line(position) == line or result.details_at(position).content is :clash
-    }
-  }
-
-  var stages = Map<Size, Carrier>()
-  if @segments.sources.position(source) is some(id) { stages[id] = Carrier(earlier) }
-  Routes { own: Carrier(self), stages }.retagged()
-}
-
-// Chains this map through the stages that made its sources, each under the name of its output. An
-// origin goes back one stage at most, even if it arrives in a source that has one of those names.
-pub fn SourceMap.through_all(self, stages: Map<Text, SourceMap>) -> SourceMap {
-  claim every position: Position {
-    result.lookup(position) == in_turn(@lookup(position), stages)
-  }
-
-  claim result.gathers(position => {
-    if @lookup(position) is some(origin) and stages.has(origin.source) {
-      stages[origin.source].details_at(origin.position())
-    } else {
-      @details_at(position)
-    }
-  })
-
-  // Composing never makes up an origin for untagged text.
-  claim every position: Position {
-    if @lookup(position) is none { result.lookup(position) is none }
-  }
-
-  var by_index = Map<Size, Carrier>()
-  for id in 0..@segments.sources.size {
-    invariant every index: Size {
-      identical(
-        by_index.get(index),
-        if index < id and stages.get(@segments.sources.key_at(index)) is some(earlier) {
-          Carrier(earlier)
-        } else {
-          none
-        },
-      )
-    }
-
-    if stages.get(@segments.sources.key_at(id)) is some(earlier) { by_index[id] = Carrier(earlier) }
-  }
-
-  Routes { own: Carrier(self), stages: by_index }.retagged()
-}
-
-// Takes one stage's answer, and looks it up in the stage before.
-pub spec fn in_turn(answer: Origin?, stages: Map<Text, SourceMap>) -> Origin? {
-  origin = try answer
-  if not stages.has(origin.source) { return origin }
-  stages[origin.source].lookup(Position { line: origin.line, column: origin.column })
-}
-
-// Returns the map as Source Map version 3 JSON. `file` is the name of the output that it describes.
-pub fn SourceMap.encode(self, file: Str? = none) -> Text {
-  // A reader that follows the standard finds the same answer as this map, at every position. So
-  // does one that searches back through lines. It finds each source's text and mark too, and no
-  // source or name that no position has.
-  claim any document: encoding.Document {
-    json.spells(result, document)
-      and document.version == 3
-      and document.file == file
-      and (every source: Text { document.sources.has(source) == @maps_to(source) })
-      and (every name in document.names { @segments.uses_name(name) })
-      and document.holds_details(at => @details_of(document.sources.get(at) else ""))
-      and every position: Position { document.fields().gives(position, @lookup(position)) }
-      and every position: Position { document.fields().suits_searching_back(position) }
-  }
-
-  encoding.to_json(@segments, @details, file)
-}
-
-// Reads Source Map version 3 JSON. It keeps the positions, sources, names, texts and marks, and no
-// other field.
-pub fn SourceMap.decode(encoded: Str) -> SourceMap fails decoding.DecodeError {
-  claim succeeds
-    == (json.decode<decoding.Document>(encoded) returns document and document.is_valid())
-  claim if succeeds and json.decode<decoding.Document>(encoded) returns document {
-    every position: Position { document.fields().gives(position, result.lookup(position)) }
-  }
-
-  // A source that's used has the meeting of the texts and marks that are listed under its name.
-  claim if succeeds and json.decode<decoding.Document>(encoded) returns document {
-    every name: Text {
-      not result.maps_to(name)
-        or document.gives_details(read_details(encoded), name, result.details_of(name))
-    }
-  }
-
-  // A small map can't make it keep a lot of bytes in labels.
-  claim if succeeds and json.decode<decoding.Document>(encoded) returns document {
-    result.segments.label_bytes() <= decoding.label_bytes_allowed(document.sources, document.names)
-  }
-
-  SourceMap.of(decoding.from_json(encoded))
-}
-
-// Both ends are included.
-fn SourceMap.spans_between(self, source: Str, first: Position, last: Position) -> List<Span> {
-  require not last.is_before(first)
-  claim every output: Position {
-    result.any(span => span.has(output)) == is_between(@lookup(output), source, first, last)
-  }
-
-  claim @are_in_order(result)
-
-  id = @segments.sources.position(source) else return []
-  low = @by_origin.partition_point(entry => entry.is_before(id, first))
-  high = @by_origin.partition_point(entry => not entry.is_after(id, last))
-  spans = @by_origin[low..high].map(entry => @segments.span(entry.segment))
-
-  // No span is wrong.
-  prove every output: Position {
-    every at in low..high {
-      if spans[at - low].has(output) { is_between(@lookup(output), source, first, last) }
-    }
-  } by {
-    tag_is_last_started(@segments.list, output, @by_origin[at].segment + 1)
-  }
-
-  // No span is missing.
-  prove every output: Position {
-    if is_between(@lookup(output), source, first, last) { spans.any(span => span.has(output)) }
-  } by {
-    tag_has_a_segment(@segments.list, output)
-  }
-
-  prove every at in low..high {
-    @lookup(spans[at - low].start) is some(origin) and origin.position() == @by_origin[at].position
-  } by {
-    tag_is_last_started(@segments.list, spans[at - low].start, @by_origin[at].segment + 1)
-  }
-
-  spans
-}
-
-// Whether the spans go by their places in the source, and those from one place by the output's
-// order.
-pub spec fn SourceMap.are_in_order(self, spans: [Span]) -> Bool {
-  every j in 0..spans.size {
-    every i in 0..j {
-      @lookup(spans[i].start) is some(a)
-        and @lookup(spans[j].start) is some(b)
-        and (a.line, a.column, spans[i].start.line, spans[i].start.column)
-          < (b.line, b.column, spans[j].start.line, spans[j].start.column)
-    }
-  }
-}
-
-spec fn is_between(answer: Origin?, source: Str, first: Position, last: Position) -> Bool {
-  answer is some(origin)
-    and origin.source == source
-    and not origin.position().is_before(first)
-    and not last.is_before(origin.position())
 }
 
 fn Entry.is_after(self, source: Size, position: Position) -> Bool {

@@ -79,12 +79,6 @@ pub fn SourceMap.without_texts(take self) -> SourceMap {
   self
 }
 
-// Returns a map whose sources have the names that `rule` gives, which is called once for each.
-// Texts and marks go with their sources, and those that get the same name meet.
-pub fn SourceMap.with_sources_renamed(self, rule: fn(Str) -> Text) -> SourceMap {
-  Routes { own: Carrier.renaming(self, rule) }.retagged()
-}
-
 internal fn SourceMap.details_of(self, source: Str) -> Details {
   id = @segments.sources.position(source) else return Details {}
   @details.get(id) else Details {}
