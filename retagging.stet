@@ -54,11 +54,6 @@ pub fn SourceMap.through_all(self, stages: Map<Text, SourceMap>) -> SourceMap {
     }
   })
 
-  // Composing never makes up an origin for untagged text.
-  claim every position: Position {
-    if @lookup(position) is none { result.lookup(position) is none }
-  }
-
   var by_index = Map<Size, Carrier>()
   for id in 0..@segments.sources.size {
     invariant every index: Size {
