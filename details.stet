@@ -52,10 +52,6 @@ pub spec fn Details.includes(self, other: Details) -> Bool {
     and (other.content is :missing or @content is :clash or @content == other.content)
 }
 
-pub proof fn meeting_ignores_order(a: Details, b: Details, c: Details) {
-  claim a.met(b) == b.met(a) and a.met(b).met(c) == a.met(b.met(c)) and a.met(a) == a
-}
-
 // The details that have been gathered for a map that isn't finished yet.
 pub type Catalog { pub readonly by_name: Map<Text, Details> = Map() }
 

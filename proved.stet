@@ -1,9 +1,12 @@
 // Laws that take more than one call. Nothing imports this file, which is only here to be proved.
 
+part proofs/proved
+
 import ./builder {
   Builder, Indent, Output, before_link, data_url, escaped, link_line, linking_again, without_links,
 }
 import ./cells { Cell, copied, placed, stamped }
+import ./details { Details }
 import ./maps { SourceMap }
 import ./positions { Origin, Position }
 
@@ -67,6 +70,11 @@ pub fn copy_and_append(out: Builder, stage: Output, source: Str, name: Text?) ->
   proof placing_keeps_chains(out.cells(), out.indentation, cells, stage.cells(), source, stage.map)
 
   (chained, appending.finish())
+}
+
+// It doesn't matter in what order sources meet, or how often.
+pub proof fn meeting_ignores_order(a: Details, b: Details, c: Details) {
+  claim a.met(b) == b.met(a) and a.met(b).met(c) == a.met(b.met(c)) and a.met(a) == a
 }
 
 // Renaming changes only the source in each origin, and texts and marks go with their sources. The
@@ -134,35 +142,4 @@ fn linked_either_way(output: Output, url: Text?) -> Output {
   encoded = linked.map.encode()
   proof linking_again(output.cells(), data_url(encoded))
   linked
-}
-
-// Whether looking a cell of `source` up in the earlier map gives the other cell.
-spec fn chains_to(from: Cell, to: Cell, source: Str, earlier: SourceMap) -> Bool {
-  from.byte == to.byte
-    and if from.origin is some(origin) {
-      origin.source == source and to.origin == earlier.lookup(origin.position())
-    } else {
-      to.origin is none
-    }
-}
-
-proof fn placing_keeps_chains(
-  page: [Cell],
-  indentation: [u8],
-  from: [Cell],
-  to: [Cell],
-  source: Str,
-  earlier: SourceMap,
-) {
-  require from.size == to.size
-  require every at in 0..from.size { chains_to(from[at], to[at], source, earlier) }
-
-  spec (before, after) = (placed(page, indentation, from), placed(page, indentation, to))
-  claim before.size == after.size
-  claim every at in page.size..before.size { chains_to(before[at], after[at], source, earlier) }
-
-  if from.size > 0 {
-    last = from.size - 1
-    placing_keeps_chains(page, indentation, from[..last], to[..last], source, earlier)
-  }
 }

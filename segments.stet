@@ -3,7 +3,7 @@
 // A label is the name of a source or of a fragment. The table keeps each one once, in `sources` or
 // `names`. It never holds a source's text, which is in details.stet.
 
-part unused
+part unused, proofs/segments, proofs/unused
 
 import ./positions { Origin, Position, Span }
 
@@ -255,23 +255,4 @@ pub spec fn splits_at(list: [Segment], position: Position, count: Int) -> Bool {
 
 pub spec fn covers(list: [Segment], index: Int, position: Position) -> Bool {
   index > -1 and splits_at(list, position, index + 1) and list[index].start.line == position.line
-}
-
-pub proof fn tag_is_last_started(list: [Segment], position: Position, count: Int) {
-  require splits_at(list, position, count)
-  claim tag_in(list, position)
-    == if count > 0 and list[count - 1].start.line == position.line {
-      list[count - 1].tag
-    } else {
-      none
-    }
-
-  if count < list.size { tag_is_last_started(list[..list.size - 1], position, count) }
-}
-
-pub proof fn tag_has_a_segment(list: [Segment], position: Position) {
-  require is_ascending(list)
-  claim tag_in(list, position) is none or any index in 0..list.size {
-    covers(list, index, position) and list[index].tag == tag_in(list, position)
-  }
 }
