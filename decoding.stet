@@ -152,13 +152,37 @@ fn from_document(document: Document) -> Segments {
     every position: Position { document.fields().gives(position, result.lookup(position)) }
   }
 
-  if document.version != 3 { fail DecodeError.unsupported_version(document.version) }
-  if document.sections is not none { fail DecodeError.has_sections }
-  root = document.source_root else ""
-  if root.size > max_root_size { fail DecodeError.source_root_too_long(max_root_size) }
+  check_header(document)
   mappings = document.mappings else fail DecodeError.not_a_map("it has no mappings")
 
-  var segments = Segments(), sources = List<Size>(), names = List<Size>()
+  var segments = Segments()
+  indexes = add_labels(edit segments, document)
+  list = read_mappings(mappings, document.sources.size, document.names.size)
+  add_segments(edit segments, list, indexes)
+  segments
+}
+
+fn check_header(document: Document) {
+  claim succeeds
+    == (document.version == 3 and document.sections is none and document.fields().root.size <= 1024)
+
+  if document.version != 3 { fail DecodeError.unsupported_version(document.version) }
+  if document.sections is not none { fail DecodeError.has_sections }
+  if (document.source_root?.size else 0) > max_root_size {
+    fail DecodeError.source_root_too_long(max_root_size)
+  }
+}
+
+// Where a table keeps each of a document's sources and names. A document may list one twice.
+data Indexes { sources: List<Size>, names: List<Size> }
+
+fn add_labels(edit segments: Segments, document: Document) -> Indexes {
+  proved require document.fields().root.size <= 1024 and segments.label_bytes() == 0
+  claim result.translate(document.fields(), segments)
+  claim segments.label_bytes() <= label_bytes_allowed(document.sources, document.names)
+
+  root = document.source_root else ""
+  var sources = List<Size>(), names = List<Size>()
   for at, source in document.sources {
     invariant segments.label_bytes() <= label_bytes_allowed(document.sources[..at], [])
 
@@ -171,20 +195,34 @@ fn from_document(document: Document) -> Segments {
     names.push(segments.add_name(name))
   }
 
+  Indexes { sources, names }
+}
+
+// Gives each position the tag of the segment in `list` that covers it.
+fn add_segments(edit segments: Segments, take list: List<Segment>, indexes: Indexes) {
+  proved require segments.list.is_empty() and indexes.are_in(segments)
+  proved require every segment in list {
+    is_within(segment.tag, indexes.sources.size, indexes.names.size)
+      and segment.start.line < Size.largest()
+  }
+
+  claim segments.is_closed() and segments.has_labels_of(old segments)
+  claim every position: Position {
+    indexes.renumber(covering(old list, position)?.tag, tag_in(segments.list, position))
+  }
+
   // The format lets a line's segments come in any order. The sort is stable, so of two that start
   // together, the later one wins.
-  var list = read_mappings(mappings, sources.size, names.size)
-  spec written = list
   list.sort_with((a, b) => a.start.is_before(b.start))
   for at, segment in list {
     invariant at > 0 or segments.is_closed()
-    invariant segments.label_bytes() <= label_bytes_allowed(document.sources, document.names)
-    invariant translates(document.fields(), sources, names, segments)
+    invariant segments.has_labels_of(old segments)
     invariant every position: Position {
-      document.fields().names_origin(covering(list[..at], position)?.tag, segments.lookup(position))
+      indexes.renumber(covering(list[..at], position)?.tag, tag_in(segments.list, position))
     }
 
-    segments.tag_rest_of_line(segment.start, segment.tag.map(tag => tag.renumbered(sources, names)))
+    tag = segment.tag.map(given => given.renumbered(indexes.sources, indexes.names))
+    segments.tag_rest_of_line(segment.start, tag)
   }
 
   // The last tag is ended too, as it is in a built map.
@@ -192,11 +230,9 @@ fn from_document(document: Document) -> Segments {
     segments.tag_rest_of_line(Position { line: last.start.line + 1, column: 0 }, none)
   }
 
-  prove every position: Position { covering(list, position) == covering(written, position) } by {
-    sorting_keeps_covering(list, written, position)
+  prove every position: Position { covering(list, position) == covering(old list, position) } by {
+    sorting_keeps_covering(list, old list, position)
   }
-
-  segments
 }
 
 fn under(root: Str, source: Text?) -> Text {

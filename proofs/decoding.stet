@@ -73,16 +73,34 @@ proof fn sorting_keeps_covering(sorted: [Segment], written: [Segment], position:
   covering_has_an_index(written, position)
 }
 
-// Whether `sources` and `names` say where the table keeps each of the document's.
-spec fn translates(fields: Fields, sources: [Size], names: [Size], table: Segments) -> Bool {
-  sources.size == fields.sources.size
-    and names.size == fields.names.size
-    and (every at, index in sources {
+// Whether they say where the table keeps each of the document's labels.
+spec fn Indexes.translate(self, fields: Fields, table: Segments) -> Bool {
+  @sources.size == fields.sources.size
+    and @names.size == fields.names.size
+    and (every at, index in @sources {
       index < table.sources.size
         and table.sources.key_at(index).bytes == rooted(fields.root, fields.sources[at])
     })
-    and every at, index in names {
+    and every at, index in @names {
       index < table.names.size and table.names.key_at(index) == fields.names[at]
+    }
+}
+
+spec fn Indexes.are_in(self, table: Segments) -> Bool {
+  (every index in @sources { index < table.sources.size })
+    and every index in @names { index < table.names.size }
+}
+
+// Whether they turn a document's tag into the table's.
+spec fn Indexes.renumber(self, given: Tag?, kept: Tag?) -> Bool {
+  from = given else return kept is none
+  to = kept else return false
+  @sources.get(from.source) == to.source
+    and from.position() == to.position()
+    and if from.name is some(index) {
+      index < @names.size and to.name == @names[index]
+    } else {
+      to.name is none
     }
 }
 
