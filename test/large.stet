@@ -2,20 +2,16 @@
 // in either shape would take hours.
 
 import sourcemap { Builder, Origin, Output, Position, SourceMap }
+import ./samples { origin }
+import ./timing { WrongAnswer, timed }
 
 const fragment_count = 1_000_000
 const source_count = 1000
 
-data WrongAnswer { fragment: Int }
 data TooLarge { bytes: Int }
 
 fn origin_of(n: Size) -> Origin {
-  Origin {
-    source: "src/{n % source_count}.calc",
-    line: n / source_count,
-    column: 4,
-    name: "v{n % 77}",
-  }
+  origin("src/{n % source_count}.calc", n / source_count, 4, "v{n % 77}")
 }
 
 // Each fragment takes four columns, with the untagged space that follows it.
@@ -23,24 +19,24 @@ fn position_of(n: Size, per_line: Size, margin: Size) -> Position {
   Position { line: n / per_line, column: margin + 4 * (n % per_line) }
 }
 
-fn stage(per_line: Size, origin: fn(Size) -> Origin) -> Output {
+fn stage(per_line: Size, origin_for: fn(Size) -> Origin) -> Output {
   var out = Builder()
   for n in 0..fragment_count {
-    out.add("a😀", origin(n))
+    out.add("a😀", origin_for(n))
     out.add(if (n + 1) % per_line == 0 { "\n" } else { " " })
   }
 
   out.finish()
 }
 
-fn check(map: SourceMap, per_line: Size) {
+fn check_lookups(map: SourceMap, per_line: Size) {
   for n in 0..fragment_count {
-    (origin, start) = (origin_of(n), position_of(n, per_line, 2))
-    spans = map.spans_from(origin.source, origin.position())
-    is_right = map.origin_at(start) == origin
+    (expected, start) = (origin_of(n), position_of(n, per_line, 2))
+    spans = map.spans_from(expected.source, expected.position())
+    is_right = map.origin_at(start) == expected
       and map.origin_at(Position { ..start, column: start.column + 3 }) is none
       and spans.map(span => span.start) == [start]
-    if not is_right { fail WrongAnswer { fragment: n } }
+    if not is_right { fail WrongAnswer { task: "look up fragment {n}" } }
   }
 }
 
@@ -49,53 +45,46 @@ fn check_copying_lines() {
   out.add_copied_lines("a😀\n".repeat(fragment_count), origin_of(0))
   last = fragment_count - 1
   found = out.finish().map.origin_at(Position { line: last, column: 1 })
-  if found?.line != last { fail WrongAnswer { fragment: last } }
+  if found?.line != last { fail WrongAnswer { task: "copy lines" } }
 }
 
 // Copies a million characters, in lines of this length.
 fn check_copying(per_line: Size) -> SourceMap {
   var out = Builder()
   line = "x".repeat(per_line - 1) + "\n"
-  out.add_copied(line.repeat(fragment_count / per_line), Origin { source: "s", line: 0, column: 0 })
+  out.add_copied(line.repeat(fragment_count / per_line), origin("s"))
   map = out.finish().map
   last = Position { line: fragment_count / per_line - 1, column: per_line - 2 }
-  if map.origin_at(last) != Origin { source: "s", line: last.line, column: last.column } {
-    fail WrongAnswer { fragment: fragment_count - 2 }
+  if map.origin_at(last) != origin("s", last.line, last.column) {
+    fail WrongAnswer { task: "copy characters" }
   }
 
   map
 }
 
-fn timed<R: Owned, E>(label: Str, work: fn() -> R fails E) -> R fails E {
-  start = Clock.monotonic()
-  value = work()
-  Console.print("  {label}: {(Clock.monotonic() - start).ms()} ms")
-  value
-}
-
 fn main() {
   Console.print("{fragment_count} copied lines")
-  timed("copy", check_copying_lines)
+  timed("  copy", none, check_copying_lines)
 
   for per_line in [40, fragment_count] {
     Console.print("{per_line} copied characters to a line")
-    copied = timed("copy", () => check_copying(per_line))
-    bytes = timed("encode", () => copied.encode()).size
+    copied = timed("  copy", none, () => check_copying(per_line))
+    bytes = timed("  encode", none, () => copied.encode()).size
     if bytes >= 5_500_000 { fail TooLarge { bytes } }
   }
 
   for per_line in [10, fragment_count] {
     Console.print("{per_line} fragments to a line")
-    first = timed("build", () => stage(per_line, origin_of))
+    first = timed("  build", none, () => stage(per_line, origin_of))
     second = stage(per_line, n => {
       position = position_of(n, per_line, 0)
-      Origin { source: "middle", line: position.line, column: position.column }
+      origin("middle", position.line, position.column)
     })
 
-    indented = timed("indent", () => second.indented("  "))
-    composed = timed("compose", () => indented.map.through("middle", first.map))
-    encoded = timed("encode", () => composed.encode())
-    decoded = timed("decode", () => SourceMap.decode(encoded))
-    timed("look up", () => check(decoded, per_line))
+    indented = timed("  indent", none, () => second.indented("  "))
+    composed = timed("  compose", none, () => indented.map.through("middle", first.map))
+    encoded = timed("  encode", none, () => composed.encode())
+    decoded = timed("  decode", none, () => SourceMap.decode(encoded))
+    timed("  look up", none, () => check_lookups(decoded, per_line))
   }
 }

@@ -2,6 +2,8 @@
 // ones. The long ones may add the time to read them a few times, but nothing for each segment.
 
 import sourcemap { Builder, Origin, Output, Position, SourceMap }
+import ./samples { built, origin }
+import ./timing { TooSlow }
 
 const segment_count = 50_000
 const long_size = 1_000_000
@@ -26,8 +28,6 @@ type Call =
   | add
   | copy_characters
   | copy_lines
-
-data TooSlow { spread: Spread, layout: Layout, call: Call }
 
 // `word` is what each source or name that's shared starts with.
 data Sample { word: Text, output: Output, starts: List<Position> }
@@ -80,29 +80,21 @@ fn listed(count: Size, word: Str) -> Text {
   "[{List.filled_by(count, n => "\"{start}{n}\"").join(",")}]"
 }
 
-fn built(write: fn(edit Builder)) -> Output {
-  var out = Builder()
-  write(edit out)
-  out.finish()
-}
-
 // A later stage's map, in which segment n comes from the sample's own, in the source that's given.
 fn Sample.later_stage(self, source: fn(Size) -> Text) -> SourceMap {
   built((edit out) => {
-    for n, start in @starts {
-      out.add("x", Origin { source: source(n), line: start.line, column: start.column })
-    }
+    for n, start in @starts { out.add("x", origin(source(n), start.line, start.column)) }
   }).map
 }
 
 fn Sample.time_of(self, call: Call) -> Duration {
   (text, map) = (@output.text[..], @output.map)
-  origin = Origin { source: "{@word}0", line: 0, column: 0, name: @word }
+  first = origin("{@word}0", name: @word)
   start = Clock.monotonic()
   match call {
     :append => _ = built((edit out) => out.append(@output))
     :indent => _ = @output.indented("  ")
-    :wrap => _ = @output.wrapped(text, text, origin)
+    :wrap => _ = @output.wrapped(text, text, first)
     :link => _ = @output.linked_to("new")
     :link_inline => _ = @output.linked_inline()
     :rename => _ = map.with_sources_renamed(name => "lib/{name}")
@@ -115,9 +107,9 @@ fn Sample.time_of(self, call: Call) -> Duration {
     :chain_all_unused => _ = map.through_all(Map<Text, SourceMap>.of_pairs([("{@word}9", map)]))
     :chain_own_source => _ = map.through("{@word}0", map)
     :show_each_line => for position in @starts { _ = map.source_line_at(position) }
-    :add => _ = built((edit out) => out.add(text, origin))
-    :copy_characters => _ = built((edit out) => out.add_copied(text[..segment_count], origin))
-    :copy_lines => _ = built((edit out) => out.add_copied_lines(text, origin))
+    :add => _ = built((edit out) => out.add(text, first))
+    :copy_characters => _ = built((edit out) => out.add_copied(text[..segment_count], first))
+    :copy_lines => _ = built((edit out) => out.add_copied_lines(text, first))
   }
 
   Clock.monotonic() - start
@@ -134,7 +126,7 @@ fn main() {
       for call in Call.all {
         // The second try is for a machine that was busy during the first.
         if long.is_slower_than(short, call) and long.is_slower_than(short, call) {
-          fail TooSlow { spread, layout, call }
+          fail TooSlow { task: "{call.name}, with {spread.name} and {layout.name}" }
         }
       }
     }

@@ -2,33 +2,28 @@
 // and would take most of an hour if each call copied the large value or read all of it.
 
 import sourcemap { Builder, Origin, Output, Position, SourceMap }
+import ./samples { built, origin, start_of }
+import ./timing { TooSlow, WrongAnswer, timed }
 
 const line_count = 1_000_000
 const call_count = 100_000
 const time_limit = 20s
 
-data WrongAnswer { label: Text, call: Int }
-data TooSlow { label: Text, calls_made: Int }
-
-fn origin_of(n: Size) -> Origin { Origin { source: "large.calc", line: n, column: 4 } }
-fn start_of(line: Size) -> Position { Position { line, column: 0 } }
+fn origin_of(n: Size) -> Origin { origin("large.calc", n, 4) }
 fn starts_from(map: SourceMap, n: Size) -> Bool { map.origin_at(start_of(0)) == origin_of(n) }
 
 // A later stage's output, which has one line of the large text.
-fn chunk(line: Size) -> Output {
-  var out = Builder()
-  out.add("x", Origin { source: "large.js", line, column: 0 })
-  out.finish()
-}
+fn chunk(line: Size) -> Output { built((edit out) => out.add("x", origin("large.js", line))) }
 
-fn repeat(label: Str, is_right: fn(Size) -> Bool) {
-  start = Clock.monotonic()
-  for call in 0..call_count {
-    if not is_right(call) { fail WrongAnswer { label, call } }
-    if Clock.monotonic() - start > time_limit { fail TooSlow { label, calls_made: call + 1 } }
-  }
-
-  Console.print("{label}: {(Clock.monotonic() - start).ms()} ms")
+// The time is checked after each call, so that a slow batch stops at the limit.
+fn repeat(task: Str, is_right: fn(Size) -> Bool) {
+  deadline = Clock.monotonic() + time_limit
+  timed(task, time_limit, () => {
+    for call in 0..call_count {
+      if not is_right(call) { fail WrongAnswer { task: "{task}, call {call}" } }
+      if Clock.monotonic() > deadline { fail TooSlow { task: "{task}, by call {call}" } }
+    }
+  })
 }
 
 fn use_a_large_map(large: SourceMap) {

@@ -3,24 +3,13 @@
 // fragment or source.
 
 import sourcemap { Builder, Origin, Output, Position, SourceMap }
+import ./samples { origin, start_of }
+import ./timing { check }
 
 const line_count = 250_000
 const time_limit = 20s
 
-data WrongAnswer { label: Text }
-data TooSlow { label: Text }
-
 fn line_text(line: Size) -> Text { "{line}".pad_end(39) }
-fn start_of(line: Size) -> Position { Position { line, column: 0 } }
-fn origin(source: Str, line: Size = 0) -> Origin { Origin { source, line, column: 0 } }
-
-fn timed<E>(label: Str, is_right: fn() -> Bool fails E) {
-  start = Clock.monotonic()
-  if not is_right() { fail WrongAnswer { label } }
-  elapsed = Clock.monotonic() - start
-  if elapsed > time_limit { fail TooSlow { label } }
-  Console.print("{label}: {elapsed.ms()} ms")
-}
 
 fn shows_each_line(map: SourceMap) -> Bool {
   for line in 0..line_count {
@@ -47,24 +36,24 @@ fn lines_from(first: Size, end: Size, name: fn(Size) -> Text) -> Output {
 }
 
 fn use_a_large_text() {
-  timed("encode, decode and show", () => {
+  check("encode, decode and show", time_limit, () => {
     shows_each_line(SourceMap.decode(copied_source().map.encode()))
   })
 
   (one, other) = (copied_source(), copied_source())
-  timed("wrap an equal text", () => {
+  check("wrap an equal text", time_limit, () => {
     var out = Builder()
     out.append(one)
     out.append(other)
     shows_each_line(out.finish().wrapped("", ";").map)
   })
 
-  timed("chain through two equal texts by turns", () => {
+  check("chain through two equal texts by turns", time_limit, () => {
     stages = Map<Text, SourceMap>.of_pairs([("0", one.map), ("1", other.map)])
     shows_each_line(lines_from(0, line_count, line => "{line % 2}").map.through_all(stages))
   })
 
-  timed("chain, rename and append a line at a time", () => {
+  check("chain, rename and append a line at a time", time_limit, () => {
     var out = Builder()
     out.add_source_text("large", other.text)
     for line in 0..line_count {
@@ -78,7 +67,7 @@ fn use_a_large_text() {
 }
 
 fn use_many_sources() {
-  timed("a text and a mark for each of many sources", () => {
+  check("a text and a mark for each of many sources", time_limit, () => {
     var out = Builder()
     for line in 0..line_count { out.add_line("x", origin("{line}")) }
     var map = out.finish().map
@@ -91,7 +80,7 @@ fn use_many_sources() {
       and decoded.without_texts().sources().count(source => source.is_ignored) == line_count
   })
 
-  timed("one long name that's marked many times", () => {
+  check("one long name that's marked many times", time_limit, () => {
     indexes = List.filled(line_count, "0").join(",")
     name = "n".repeat(1_000_000)
     fields = "\"sources\":[\"{name}\"],\"ignoreList\":[{indexes}]"
