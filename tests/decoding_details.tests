@@ -2,8 +2,7 @@
 
 import json
 import sourcemap { SourceMap }
-import ./encoding { odd_texts }
-import ./helpers { at, built, from_source, listed, origin, shown }
+import ./helpers { at, built, from_source, listed, odd_texts, origin, shown }
 
 // The first three columns come from "src/a", "src/b" and "src/c".
 fn with_fields(fields: Str) -> SourceMap {

@@ -1,7 +1,8 @@
 import json
-import sourcemap { Builder, Origin, Position, SourceMap }
-import ./helpers { at, built, from_source, joined, listed, origin, shown }
+import sourcemap { Builder, Origin, SourceMap }
+import ./helpers { at, built, from_source, joined, listed, odd_texts, origin, shown }
 import ./model { Small, Step, columns_of, model_output, real_output }
+import ./models/reader { plain_read }
 
 fn mappings(write: fn(edit Builder)) -> Text {
   json.parse(built(write).map.encode()).at("mappings").text()
@@ -99,53 +100,6 @@ test "a source and a name that only a losing segment has aren't encoded" {
   expect map.origin_at(at(0, 1)) == origin("c.ts") and shown(map, 2) == ["B", "C"]
   expect map.sources()
     == [listed("b.ts", :known("B")), listed("c.ts", :known("C"), is_ignored: true)]
-}
-
-// A plain reader, written from the format's description. It shares nothing with the package's.
-
-const base64 = "ABCDEFGHIJKLMNOPQRSTUVWXYZabcdefghijklmnopqrstuvwxyz0123456789+/"
-
-fn plain_numbers(segment: Str) -> List<Int> {
-  var numbers = List<Int>(), value = 0, weight = 1
-  for letter in segment.bytes {
-    digit = base64.find(letter) else panic("not a base64 digit")
-    value += digit % 32 * weight
-    weight *= 32
-    if digit < 32 {
-      numbers.push(value / 2 * (1 - 2 * (value % 2)))
-      (value, weight) = (0, 1)
-    }
-  }
-
-  numbers
-}
-
-fn plain_read(encoded: Str) -> List<(Position, Origin?)> {
-  document = json.parse(encoded)
-  var found = List<(Position, Origin?)>(), totals = [0; 5]
-  for line, group in document.at("mappings").text().split_text(";") {
-    totals[0] = 0
-    if group.is_empty() { continue }
-    for segment in group.split(',') {
-      numbers = plain_numbers(segment)
-      for field, number in numbers { totals[field] += number }
-      var tag: Origin? = none
-      if numbers.size > 1 {
-        source = document.at("sources").item(totals[1]).text()
-        name: Text? = if numbers.size > 4 {
-          document.at("names").item(totals[4]).text()
-        } else {
-          none
-        }
-
-        tag = Origin { source, line: totals[2], column: totals[3], name }
-      }
-
-      found.push((at(line, totals[0]), tag))
-    }
-  }
-
-  found
 }
 
 test "another reader finds the model's origins, even if it searches earlier lines" (
@@ -263,42 +217,6 @@ fn expect_to_survive(origins: [Origin?], file: Str? = none) {
     }
   }
 }
-
-// Texts that a writer or a reader might drop, tidy, merge or escape wrongly.
-pub const odd_texts: List<Text> = [
-  "",
-  "a",
-  "A",
-  " a ",
-  "a/b",
-  `a\b`,
-  `C:\a\`,
-  "./a",
-  "b/../a",
-  "/a",
-  "a/",
-  "a//b",
-  "file:///a",
-  "a%20b",
-  "a b",
-  "a?b#c",
-  `"`,
-  "a,b;c",
-  "\n",
-  "\t",
-  "\u{0}",
-  "\u{7f}",
-  "\u{e9}",
-  "e\u{301}",
-  "\u{2028}",
-  "\u{feff}",
-  "\u{fffd}",
-  "😀",
-  "null",
-  "0",
-  "__proto__",
-  "</script>",
-]
 
 test "odd sources and names are encoded exactly as they're spelled" {
   var origins = List<Origin?>()

@@ -46,3 +46,39 @@ pub fn picture(output: Output) -> List<Text> {
       .join("")
   })
 }
+
+// Texts that a writer or a reader might drop, tidy, merge or escape wrongly.
+pub const odd_texts: List<Text> = [
+  "",
+  "a",
+  "A",
+  " a ",
+  "a/b",
+  `a\b`,
+  `C:\a\`,
+  "./a",
+  "b/../a",
+  "/a",
+  "a/",
+  "a//b",
+  "file:///a",
+  "a%20b",
+  "a b",
+  "a?b#c",
+  `"`,
+  "a,b;c",
+  "\n",
+  "\t",
+  "\u{0}",
+  "\u{7f}",
+  "\u{e9}",
+  "e\u{301}",
+  "\u{2028}",
+  "\u{feff}",
+  "\u{fffd}",
+  "😀",
+  "null",
+  "0",
+  "__proto__",
+  "</script>",
+]
