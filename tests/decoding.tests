@@ -1,9 +1,9 @@
 import sourcemap { DecodeError, Output, SourceMap }
-import ./helpers { at, built, listed, origin, picture }
+import ./helpers { at, built, listed, map_json, origin, picture }
 import ./model { Step, columns_of, model_output, real_output }
 
 fn decoded(mappings: Str) -> SourceMap {
-  SourceMap.decode(`{"version":3,"sources":["a","b"],"names":["n"],"mappings":"` + mappings + `"}`)
+  SourceMap.decode(map_json(["a", "b"], mappings, names: ["n"]))
 }
 
 test "a decoded map has the model's origins, and encodes the same again" (steps: List<Step>) {
@@ -99,14 +99,11 @@ test "a source that starts with a scheme gets no root" {
   expect map.sources().last() == listed("webpack:///a.ts", :known("A"), is_ignored: true)
 }
 
-fn with_root(root: Str, fields: Str = `"version":3,"sources":["a"],"mappings":"AAAA"`) -> Text {
-  "\{\"sourceRoot\":\"{root}\",{fields}}"
+fn under_root(root: Str, source: Str = "a") -> SourceMap {
+  SourceMap.decode(map_json([source], "AAAA", root: root))
 }
 
-fn rooted_source(source: Str) -> Text? {
-  fields = "\"version\":3,\"mappings\":\"AAAA\",\"sources\":[\"{source}\"]"
-  SourceMap.decode(with_root("src/", fields)).origin_at(at(0, 0))?.source
-}
+fn rooted_source(source: Str) -> Text? { under_root("src/", source).origin_at(at(0, 0))?.source }
 
 test rooted_source {
   "a:"       => "a:"
@@ -121,34 +118,34 @@ test rooted_source {
 
 test "a root may have 1,024 bytes, counted after its escapes are read" {
   (written, letter, count) = each(("r", "r", 1024), ("é", "é", 512), (`\u00e9`, "é", 512))
-  map = SourceMap.decode(with_root(written.repeat(count)))
+  map = under_root(written.repeat(count))
   expect map.origin_at(at(0, 0)) == origin(letter.repeat(count) + "/a")
-  expect SourceMap.decode(with_root(written.repeat(count + 1))) fails :source_root_too_long(1024)
+  expect under_root(written.repeat(count + 1)) fails :source_root_too_long(1024)
 }
 
 test "a map with the longest root can be encoded and decoded again" {
   root = "r".repeat(1024)
-  map = SourceMap.decode(SourceMap.decode(with_root(root)).encode())
+  map = SourceMap.decode(under_root(root).encode())
   expect map.origin_at(at(0, 0)) == origin("{root}/a")
 }
 
 test "a small map that would put a long root in front of many sources is refused" {
-  sources = List.filled_by(5000, n => "\"{n}\"").join(",")
-  fields = `"version":3,"mappings":"AAAA","sources":[` + sources + "]"
-  expect SourceMap.decode(with_root("r".repeat(100_000), fields)) fails :source_root_too_long(1024)
+  encoded = map_json(List.filled_by(5000, n => "{n}"), "AAAA", root: "r".repeat(100_000))
+  expect SourceMap.decode(encoded) fails :source_root_too_long(1024)
 }
 
 test "a long root is refused even if it has no sources, and before the mappings are read" {
-  fields = `"version":3` + each(`,"sources":[],"mappings":""`, `,"mappings":"!"`, "")
-  expect SourceMap.decode(with_root("r".repeat(1025), fields)) fails :source_root_too_long(1024)
+  root = "r".repeat(1025)
+  encoded =
+    each(map_json([], "", root: root), map_json(mappings: "!", root: root), map_json(root: root))
+  expect SourceMap.decode(encoded) fails :source_root_too_long(1024)
 }
 
 test "a wrong version or an index map is reported before a long root" {
   root = "r".repeat(1025)
-  expect SourceMap.decode(with_root(root, `"version":2,"mappings":""`)) fails :unsupported_version(
-    2
-  )
-  expect SourceMap.decode(with_root(root, `"version":3,"sections":[]`)) fails :has_sections
+  older = map_json(mappings: "", root: root, version: 2)
+  expect SourceMap.decode(older) fails :unsupported_version(2)
+  expect SourceMap.decode(map_json(root: root, more: `"sections":[]`)) fails :has_sections
 }
 
 test "the JSON may have escapes, nulls, fields in any order, and any file" {

@@ -2,15 +2,11 @@
 
 import json
 import sourcemap { SourceMap }
-import ./helpers { at, built, from_source, listed, odd_texts, origin, shown }
+import ./helpers { at, built, from_source, listed, map_json, odd_texts, origin, shown }
 
 // The first three columns come from "src/a", "src/b" and "src/c".
 fn with_fields(fields: Str) -> SourceMap {
-  SourceMap.decode(
-    `{"version":3,"sourceRoot":"src","sources":["a","b","c"],"mappings":"AAAA,CCAA,CCAA",`
-      + fields
-      + "}"
-  )
+  SourceMap.decode(map_json(["a", "b", "c"], "AAAA,CCAA,CCAA", root: "src", more: fields))
 }
 
 fn ignored(fields: Str) -> List<Text> {
@@ -72,9 +68,7 @@ test "half of a surrogate pair in a text is U+FFFD" {
 }
 
 fn listed_twice(texts: Str) -> SourceMap {
-  SourceMap.decode(
-    `{"version":3,"sources":["a","a"],"mappings":"AAAA,CCAA","sourcesContent":` + texts + "}"
-  )
+  SourceMap.decode(map_json(["a", "a"], "AAAA,CCAA", more: `"sourcesContent":` + texts))
 }
 
 test "a source that's listed twice meets itself" {

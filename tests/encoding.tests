@@ -1,6 +1,6 @@
 import json
 import sourcemap { Builder, Origin, SourceMap }
-import ./helpers { at, built, from_source, joined, listed, odd_texts, origin, shown }
+import ./helpers { at, built, from_source, joined, listed, map_json, odd_texts, origin, shown }
 import ./model { Small, Step, columns_of, model_output, real_output }
 import ./models/reader { plain_read }
 
@@ -152,7 +152,7 @@ test "another tool's map is read as a plain reader reads it, and can be passed o
       .join(",")
   })
 
-  encoded = `{"version":3,"sources":["a"],"names":["n"],"mappings":"` + groups.join(";") + `"}`
+  encoded = map_json(["a"], groups.join(";"), names: ["n"])
   (map, segments) = (SourceMap.decode(encoded), plain_read(encoded))
   for line in 0..=lines.size {
     for column in 0..6 {
@@ -182,11 +182,10 @@ test "an encoded map has just the sources and names that its positions have, in 
     fields.push(field)
   }
 
-  (sources, names) = (["c", "a", "b"], ["z", "x", "y"])
-  given = `{"version":3,"sources":["c","a","b"],"names":["z","x","y"],"mappings":"`
-    + fields.join(",")
-    + `","sourcesContent":["C",null,"B"],"ignoreList":[1,2]}`
-  map = SourceMap.decode(given)
+  sources: List<Text> = ["c", "a", "b"]
+  names: List<Text> = ["z", "x", "y"]
+  details = `"sourcesContent":["C",null,"B"],"ignoreList":[1,2]`
+  map = SourceMap.decode(map_json(sources, fields.join(","), names, more: details))
   origins = [0, 1, 2].filter_map(column => map.origin_at(at(0, column)))
   used_sources = sources.filter(source => origins.any(found => found.source == source))
   used_names = names.filter(name => origins.any(found => found.name == name))

@@ -47,6 +47,30 @@ pub fn picture(output: Output) -> List<Text> {
   })
 }
 
+// Writes a map's JSON as another tool might, without the fields that are none. Nothing is escaped,
+// so a test can spell its own escapes, and `more` is any further fields.
+pub fn map_json(
+  sources: [Text]? = none,
+  mappings: Str? = none,
+  names: [Text]? = none,
+  root: Str? = none,
+  version: Int = 3,
+  more: Str? = none,
+) -> Text {
+  fields: List<Text?> = [
+    root.map(text => "\"sourceRoot\":\"{text}\""),
+    "\"version\":{version}",
+    sources.map(texts => "\"sources\":{quoted(texts)}"),
+    names.map(texts => "\"names\":{quoted(texts)}"),
+    mappings.map(text => "\"mappings\":\"{text}\""),
+    more,
+  ]
+
+  "\{{fields.filter_map(field => field).join(",")}}"
+}
+
+fn quoted(texts: [Text]) -> Text { "[{texts.map(text => "\"{text}\"").join(",")}]" }
+
 // Texts that a writer or a reader might drop, tidy, merge or escape wrongly.
 pub const odd_texts: List<Text> = [
   "",
