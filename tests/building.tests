@@ -1,5 +1,8 @@
 import sourcemap { Builder }
+import ./driver { real_output }
 import ./helpers { at, built, origin, picture }
+import ./models/builder { Step, model_output }
+import ./models/pages { columns_of, text_of }
 
 test "a fragment maps to its whole origin" {
   total = origin("sum.calc", 3, 7, "total")
@@ -91,4 +94,11 @@ test "only the first line of the next fragment has to fit" {
   })
 
   expect output.text == "ab "
+}
+
+test "the text and every character's origin are the model's" (steps: List<Step>) {
+  output = real_output(steps)
+  page = model_output(steps)
+  expect output.text == text_of(page)
+  for (position, expected) in columns_of(page) { expect output.map.origin_at(position) == expected }
 }

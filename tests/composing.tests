@@ -1,6 +1,8 @@
 import sourcemap { Origin, Output, SourceMap }
+import ./driver { real_output }
 import ./helpers { at, built, origin, picture }
-import ./model { Cell, Step, columns_of, model_output, real_output }
+import ./models/builder { Step, model_output }
+import ./models/pages { Cell, columns_of }
 
 // The first stage's output is "x + y", which later stages call "m".
 fn first_stage() -> SourceMap {

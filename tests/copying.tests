@@ -1,6 +1,7 @@
 import sourcemap { Output, SourceMap, Span }
+import ./driver { real_output }
 import ./helpers { at, built, origin }
-import ./model { Margin, Step, real_output }
+import ./models/builder { Margin, Step }
 
 test "a copied and chained line keeps the origin of each fragment" {
   first = built((edit out) => {

@@ -1,6 +1,8 @@
 import sourcemap { DecodeError, Output, SourceMap }
+import ./driver { real_output }
 import ./helpers { at, built, listed, map_json, origin, picture }
-import ./model { Step, columns_of, model_output, real_output }
+import ./models/builder { Step, model_output }
+import ./models/pages { columns_of }
 
 fn decoded(mappings: Str) -> SourceMap {
   SourceMap.decode(map_json(["a", "b"], mappings, names: ["n"]))

@@ -1,7 +1,9 @@
 import json
 import sourcemap { Builder, Origin, SourceMap }
+import ./driver { real_output }
 import ./helpers { at, built, from_source, joined, listed, map_json, odd_texts, origin, shown }
-import ./model { Small, Step, columns_of, model_output, real_output }
+import ./models/builder { Step, model_output }
+import ./models/pages { Small, columns_of }
 import ./models/reader { plain_read }
 
 fn mappings(write: fn(edit Builder)) -> Text {

@@ -3,7 +3,7 @@
 
 import sourcemap { Output }
 import ./helpers { built, origin }
-import ./model { Cell, Small, columns_of }
+import ./models/pages { Cell, Small, cells_of, columns_of, text_of }
 
 // Links, near misses and line ends, which a few fragments combine in every way.
 table Piece | text: Str {
@@ -36,7 +36,7 @@ data Fragment { piece: Piece, source: Small? }
 fn page_of(fragments: [Fragment]) -> List<Cell> {
   fragments.flat_map(fragment => {
     tag = fragment.source.map(source => origin("{source}", source, name: fragment.piece.name))
-    fragment.piece.text.char_list().map(char => Cell { char, origin: tag })
+    cells_of(fragment.piece.text, tag)
   })
 }
 
@@ -49,8 +49,6 @@ fn output_of(page: [Cell]) -> Output {
     out.ignore_source("2")
   })
 }
-
-fn text_of(page: [Cell]) -> Text { page.map(cell => "{cell.char}").join("") }
 
 fn is_link(line: Str) -> Bool {
   if line.starts_with(" ") or line.starts_with("\t") { return is_link(line[1..]) }
@@ -83,7 +81,7 @@ fn linked(page: [Cell], url: Str) -> List<Cell> {
 
   gap = if (kept.last()?.char else '\n') == '\n' { "" } else { "\n" }
   added = "{gap}//# sourceMappingURL={escaped(url)}\n"
-  kept + added.char_list().map(char => Cell { char, origin: none })
+  kept + cells_of(added)
 }
 
 test "a linked copy has the model's text, origins and sources" (

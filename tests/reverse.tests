@@ -1,6 +1,8 @@
 import sourcemap { SourceMap, Span }
+import ./driver { real_output }
 import ./helpers { at, built, origin }
-import ./model { Step, columns_of, model_output, real_output }
+import ./models/builder { Step, model_output }
+import ./models/pages { columns_of }
 
 fn span(line: Size, start: Size, end_column: Size?) -> Span {
   Span { start: at(line, start), end_column }

@@ -1,6 +1,6 @@
 import sourcemap { SourceMap }
 import ./helpers { at, built, from_source, listed, origin, shown }
-import ./model { Letter }
+import ./models/pages { Letter, spelled }
 
 // Each column of the output comes from the line with its number.
 fn lines_shown(text: Str, count: Size) -> List<Text?> {
@@ -50,7 +50,7 @@ test "the largest line is past the end of a text" {
 }
 
 test "any text's lines are those that splitting it gives" (letters: List<Letter>) {
-  text = letters.map(letter => "{letter.char}").join("")
+  text = spelled(letters)
   expected = text.replace("\r\n", "\n").split('\n').map(line => some(Text(line)))
   expect lines_shown(text, expected.size + 1) == expected + [none]
 }

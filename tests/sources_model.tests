@@ -3,7 +3,7 @@
 
 import sourcemap { Origin, Output, Position, Source, SourceMap, SourceText }
 import ./helpers { at, built, joined, listed, origin }
-import ./model { Small }
+import ./models/pages { Small }
 
 // There are three names and three texts, so that sources often meet.
 const names: List<Text> = ["a", "b", "c"]

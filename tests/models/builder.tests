@@ -1,17 +1,9 @@
 // A slow, plain model of the builder, which keeps an origin beside every character. It calls
-// nothing of the package's.
+// nothing of the package's, and ../driver.tests gives the same steps to the real one.
 
-import sourcemap { Builder, Origin, Output, Position }
-import ./helpers { at, origin }
-
-// There are few of each, so that origins often repeat and fragments often hold line breaks.
-pub table Letter  | char: Char {
-  plain           | 'x'
-  accented        | 'é'
-  astral          | '😀'
-  line_feed       | '\n'
-  carriage_return | '\r'
-}
+import sourcemap { Origin }
+import ../helpers { origin }
+import ./pages { Cell, Letter, Small, cells_of, columns_of, spelled }
 
 pub table Margin | prefix: Str {
   empty          | ""
@@ -19,7 +11,6 @@ pub table Margin | prefix: Str {
   quote          | "😀\t"
 }
 
-pub type Small = Int where 0 <= it <= 2
 pub data Tag { is_second_source: Bool, line: Small, column: Small, is_named: Bool }
 pub data Fragment { letters: List<Letter>, tag: Tag? }
 
@@ -35,44 +26,12 @@ pub type Step =
   | append_indented(Margin, List<Step>)
   | append_wrapped(Fragment, List<Step>)
 
-pub data Cell { char: Char, origin: Origin? }
+pub fn Fragment.text(self) -> Text { spelled(@letters) }
+pub fn Fragment.origin(self) -> Origin? { @tag.map(tag => tag.origin()) }
 
-fn text_of(letters: [Letter]) -> Text { letters.map(letter => "{letter.char}").join("") }
-
-fn Fragment.text(self) -> Text { text_of(@letters) }
-fn Fragment.origin(self) -> Origin? { @tag.map(tag => tag.origin()) }
-
-fn Tag.origin(self) -> Origin {
+pub fn Tag.origin(self) -> Origin {
   name: Str? = if @is_named { "n{@line}" } else { none }
   origin(if @is_second_source { "b" } else { "a" }, @line, @column, name)
-}
-
-fn run(edit out: Builder, steps: [Step]) {
-  for step in steps {
-    match step {
-      :add(fragment) => out.add(fragment.text(), fragment.origin())
-      :add_line(fragment) => out.add_line(fragment.text(), fragment.origin())
-      :add_copied(letters, tag) => out.add_copied(text_of(letters), tag.origin())
-      :add_copied_lines(letters, tag) => out.add_copied_lines(text_of(letters), tag.origin())
-      :space_or_break(size, half) => out.space_or_break("x".repeat(size), 2 * half)
-      :indented(margin, inner) => out.indented(margin.prefix, (edit body) => run(edit body, inner))
-      :append(inner) => out.append(real_output(inner))
-      :append_indented(margin, inner) => out.append(real_output(inner).indented(margin.prefix))
-      :append_wrapped(opening, inner) => {
-        out.append(real_output(inner).wrapped(opening.text(), ")", opening.origin()))
-      }
-    }
-  }
-}
-
-pub fn real_output(steps: [Step]) -> Output {
-  var out = Builder()
-  run(edit out, steps)
-  out.finish()
-}
-
-fn cells_of(text: Str, tag: Origin? = none) -> List<Cell> {
-  text.char_list().map(char => Cell { char, origin: tag })
 }
 
 fn place(edit page: List<Cell>, margin: Str, cells: [Cell]) {
@@ -133,26 +92,4 @@ pub fn model_output(steps: [Step]) -> List<Cell> {
   var page = List<Cell>()
   imitate(edit page, "", steps)
   page
-}
-
-// Lists every position in the text, with the origin that it should have.
-pub fn columns_of(page: [Cell]) -> List<(Position, Origin?)> {
-  var columns = List<(Position, Origin?)>(), line = 0, column = 0
-  for cell in page {
-    for _ in 0..(if Int(cell.char) > 0xffff { 2 } else { 1 }) {
-      columns.push((at(line, column), cell.origin))
-      column += 1
-    }
-
-    if cell.char == '\n' { (line, column) = (line + 1, 0) }
-  }
-
-  columns
-}
-
-test "the text and every character's origin are the model's" (steps: List<Step>) {
-  output = real_output(steps)
-  page = model_output(steps)
-  expect output.text == page.map(cell => "{cell.char}").join("")
-  for (position, expected) in columns_of(page) { expect output.map.origin_at(position) == expected }
 }
