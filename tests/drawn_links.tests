@@ -1,8 +1,9 @@
-// A slow, plain model of linking, which keeps an origin beside every character. It calls nothing of
-// the package's.
+// Links drawn texts, and compares the results with a model's.
 
 import sourcemap { Output }
 import ./helpers { built, origin }
+import ./models/javascript { code_in }
+import ./models/links { is_link, linked }
 import ./models/pages { Cell, Small, cells_of, columns_of, text_of }
 
 // Links, near misses and line ends, which a few fragments combine in every way.
@@ -50,40 +51,6 @@ fn output_of(page: [Cell]) -> Output {
   })
 }
 
-fn is_link(line: Str) -> Bool {
-  if line.starts_with(" ") or line.starts_with("\t") { return is_link(line[1..]) }
-  words = line.trim_suffix("\n").trim_suffix("\r")
-  ["#", "@"].any(sign => line.starts_with("//{sign} sourceMappingURL="))
-    and not ["\r", "\u{2028}", "\u{2029}", "'", "\"", "`", "*/"].any(part => words.contains(part))
-}
-
-fn escaped(url: Str) -> Text {
-  digits = "0123456789ABCDEF"
-  url.bytes
-    .map(byte => {
-      if byte < 33 or byte > 126 or "'\"`*".bytes.has(byte) {
-        "%{Char(digits[byte / 16])}{Char(digits[byte % 16])}"
-      } else {
-        "{Char(byte)}"
-      }
-    })
-    .join("")
-}
-
-fn linked(page: [Cell], url: Str) -> List<Cell> {
-  var kept = List<Cell>(), start = 0
-  for at, cell in page {
-    if cell.char == '\n' or at == page.size - 1 {
-      if not is_link(text_of(page[start..at + 1])) { kept.extend(page[start..at + 1]) }
-      start = at + 1
-    }
-  }
-
-  gap = if (kept.last()?.char else '\n') == '\n' { "" } else { "\n" }
-  added = "{gap}//# sourceMappingURL={escaped(url)}\n"
-  kept + cells_of(added)
-}
-
 test "a linked copy has the model's text, origins and sources" (
   fragments: List<Fragment>,
   url: Text,
@@ -114,33 +81,7 @@ test "only the last line is a link, and an earlier link leaves no trace" (
   expect link_either_way(link_either_way(output, first), second).text == once.text
 }
 
-// The rest knows nothing of links. It reads a text roughly as an engine would.
-
-type Place = code | line_comment | block_comment | string(Char)
-
-// Returns what's outside comments and strings, without its spacing, and where the text ends up.
-fn code_in(text: Str) -> (Text, Place) {
-  chars = text.char_list()
-  var code = "", place = Place.code, at = 0
-  while at < chars.size {
-    (char, next) = (chars[at], chars.get(at + 1))
-    ends_line = char is '\n' | '\r' | '\u{2028}' | '\u{2029}'
-    at += 1
-    match place {
-      :code if char == '/' and next == '/' => place = :line_comment
-      :code if char == '/' and next == '*' => (place, at) = (:block_comment, at + 1)
-      :code if char is '\'' | '"' | '`' => place = :string(char)
-      :code => if not ends_line and not char.is_space() { code.push_char(char) }
-      :line_comment => if ends_line { place = :code }
-      :block_comment => if char == '*' and next == '/' { (place, at) = (:code, at + 1) }
-      :string(quote) => if char == quote { place = :code }
-    }
-  }
-
-  (code, place)
-}
-
-fn spelled(pieces: [Piece]) -> Text { pieces.map(piece => piece.text).join("") }
+fn text_from(pieces: [Piece]) -> Text { pieces.map(piece => piece.text).join("") }
 
 test "linking changes no code, and opens or closes no comment or string" (
   before: List<Piece>,
@@ -148,7 +89,7 @@ test "linking changes no code, and opens or closes no comment or string" (
   url: List<Piece>?,
 ) {
   opening = each("", "/*", "'", "\"", "`")
-  text = "{spelled(before)}{opening}\n//# sourceMappingURL={spelled(inside)}"
-  output = link_either_way(built((edit out) => out.add(text)), url.map(pieces => spelled(pieces)))
+  text = "{text_from(before)}{opening}\n//# sourceMappingURL={text_from(inside)}"
+  output = link_either_way(built((edit out) => out.add(text)), url.map(pieces => text_from(pieces)))
   expect code_in(output.text) == code_in("{text}\n")
 }
