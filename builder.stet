@@ -77,11 +77,12 @@ pub fn Builder.add_line(edit self, fragment: Str = "", origin: Origin? = none) {
 }
 
 // Appends text that was copied unchanged from `start` in a source. Each character maps to its own
-// line and column there, and only the first has the name.
+// line and column there, and only the first has the name. It panics if one would be past 2^56.
 pub fn Builder.add_copied(edit self, text: Str, start: Origin) {
-  require fits_in_source(text, start)
   claim @cells() == placed((old self).cells(), @indentation, copied(text, start))
 
+  // As a `require`, this would give every caller a slow-guard warning.
+  if not fits_in_source(text, start) { panic("the copy runs past the largest line or column") }
   if text.is_empty() { return }
   spec (page, cells) = (@cells(), copied(text, start))
   first = @tag_for(start)
