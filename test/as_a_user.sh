@@ -32,3 +32,11 @@ if grep warning said; then fail "a caller of add_copied gets a warning"; fi
 [ "$(stet run src/main.stet -- a)" = a ] || fail "a copy that fits was refused"
 if stet run src/main.stet -- 'a;b' 2> said; then fail "a copy that doesn't fit was accepted"; fi
 grep -q "past the largest line" said || fail "$(cat said)"
+
+# Prints the lines of README.md that are fenced as this language.
+fenced() { sed -n "/^\`\`\`$1\$/,/^\`\`\`\$/p" "$package/README.md" | sed '1d;$d'; }
+
+fenced stet > src/main.stet
+fenced text > expected
+stet run src/main.stet > printed
+diff expected printed || fail "README.md's example doesn't print what it shows"
