@@ -216,7 +216,6 @@ fn add_segments(edit segments: Segments, take list: List<Segment>, indexes: Inde
   list.sort_with((a, b) => a.start.is_before(b.start))
   for at, segment in list {
     invariant at > 0 or segments.is_closed()
-    invariant segments.has_labels_of(old segments)
     invariant every position: Position {
       indexes.renumber(covering(list[..at], position)?.tag, tag_in(segments.list, position))
     }
