@@ -35,8 +35,7 @@ pub type Builder {
     identical(@draft.catalog, old @draft.catalog)
   }
 
-// The claims describe a builder as its bytes, each with the origin that a lookup
-// gives.
+// The claims describe a builder as its bytes, each with the origin that a lookup gives.
 internal spec fn Builder.cells(self) -> [Cell] { cells_of(@text, @draft.segments) }
 
 pub fn Builder.new() -> Builder {

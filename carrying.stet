@@ -19,7 +19,7 @@ const max_short_size = 256
 // only read once, however many tags have it. Each collection goes by an index in that map's lists.
 pub type Carrier {
   pub readonly from: read SourceMap,
-  new_names: List<Text> = [],
+  renamed_sources: List<Text> = [],  // This is empty unless it renames.
   long_sources: Map<Size, Size> = Map(),
   long_names: Map<Size, Size> = Map(),
   met: Set<Size> = Set(),
@@ -29,7 +29,7 @@ pub fn Carrier.new(from: SourceMap) -> Carrier { Carrier { from } }
 
 // Each source will arrive under the name that `rule` gives, which is called once for each.
 pub fn Carrier.renaming(from: SourceMap, rule: fn(Str) -> Text) -> Carrier {
-  Carrier { from, new_names: from.segments.sources.map(source => rule(source)) }
+  Carrier { from, renamed_sources: from.segments.sources.map(source => rule(source)) }
 }
 
 // Returns the tag that means the same in the draft, and gives the draft its source's details.
@@ -38,7 +38,7 @@ pub fn Carrier.carry(edit self, tag: Tag, edit draft: Draft) -> Tag {
   claim @agrees_with(draft)
   claim draft.has_received(old draft, result, @arriving(tag), @brought(tag))
 
-  source = @new_names.get(tag.source) else @from.segments.sources.key_at(tag.source)
+  source = @renamed_sources.get(tag.source) else @from.segments.sources.key_at(tag.source)
 
   // Meeting may compare two long texts, so it's done once for each source too.
   if @from.details_by_index(tag.source) is some(details) and @met.add(tag.source) {
@@ -84,7 +84,7 @@ pub spec fn Carrier.tag_at(self, position: Position) -> Tag? {
 // The origin that one of the map's tags has once it's carried.
 pub spec fn Carrier.arriving(self, tag: Tag?) -> Origin? {
   (known, origin) = (try tag, try @from.segments.resolve(tag))
-  Origin { ..origin, source: @new_names.get(known.source) else origin.source }
+  Origin { ..origin, source: @renamed_sources.get(known.source) else origin.source }
 }
 
 // The details that come with that origin.
@@ -95,12 +95,12 @@ pub spec fn Carrier.brought(self, tag: Tag?) -> Details {
 
 // Whether it carries this map's origins as they are.
 pub spec fn Carrier.is_plain_for(self, map: SourceMap) -> Bool {
-  identical(@from, map) and @new_names.is_empty()
+  identical(@from, map) and @renamed_sources.is_empty()
 }
 
 // Whether the two only differ in what they remember.
 pub spec fn Carrier.carries_as(self, other: Carrier) -> Bool {
-  identical(@from, other.from) and @new_names == other.new_names
+  identical(@from, other.from) and @renamed_sources == other.renamed_sources
 }
 
 // Whether all that it remembers is true of this draft.
@@ -109,7 +109,8 @@ pub spec fn Carrier.agrees_with(self, draft: Draft) -> Bool {
   (every index, new in @long_sources {
     index < sources.size
       and new < draft.segments.sources.size
-      and draft.segments.sources.key_at(new) == (@new_names.get(index) else sources.key_at(index))
+      and draft.segments.sources.key_at(new)
+        == (@renamed_sources.get(index) else sources.key_at(index))
   })
     and (every index, new in @long_names {
       index < names.size
@@ -118,7 +119,7 @@ pub spec fn Carrier.agrees_with(self, draft: Draft) -> Bool {
     })
     and every index in @met {
       index < sources.size
-        and draft.catalog.details_of(@new_names.get(index) else sources.key_at(index))
+        and draft.catalog.details_of(@renamed_sources.get(index) else sources.key_at(index))
           .includes(@from.details_of(sources.key_at(index)))
     }
 }

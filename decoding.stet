@@ -6,9 +6,9 @@ part proofs/decoding
 must only panic explicitly
 
 import json { Json }
+import ./decoding_details { ListedDetails, read_details }
 import ./details { Catalog, Details }
 import ./drafts { Draft }
-import ./decoding_details { ListedDetails, read_details }
 import ./positions { Position }
 import ./segments { Segment, Segments, Tag, tag_in }
 import ./standard {

@@ -5,10 +5,10 @@ part lookups, sources, retagging, map_json
 import json
 import ./carrying { Carrier }
 import ./decoding
+import ./decoding_details { read_details }
 import ./details { Catalog, Details }
 import ./drafts { Draft }
 import ./encoding
-import ./decoding_details { read_details }
 import ./lines { line_in }
 import ./positions { Origin, Position, Span }
 import ./routes { Routes }
